@@ -1,0 +1,18 @@
+# Notes
+
+## Open questions
+SPEC.md is a brief, so these were decided without the owner.
+
+- **How are the angles given?** They're taken to be evenly spaced around one turn, so only the lifts are passed.
+- **Where is the roller?** It slides straight up and down above the axle. A roller that's off to one side, or on a swinging arm, needs a different outline.
+- **Does the slope limit apply to a fall?** It does, since the brief says "at every sample", and a child may turn the crank backward. So a snail cam, with its sudden drop, is refused.
+- **What is the box?** It's one inside width, with the axle in the middle, and the cam has to turn all the way round in it. The roller may stand above it.
+- **What does the cam grow from?** The caller gives the smallest radius that leaves wood around the axle, or 1 for the smallest that works.
+
+## Rules that must always hold
+1. **No jams.** An accepted cam is within the slope limit at every sample, rising or falling.
+2. **The bird moves as I drew it.** On an accepted cam, the roller sits at the wanted lift at every sample, and no bend is too sharp for it.
+3. **I can saw along the line.** An accepted outline ends where it began, and never crosses itself.
+4. **It turns in my box.** No point of an accepted outline is farther from the axle than the box's wall.
+5. **No wasted wood.** The radius is the smallest whole number of millimeters that passes, and I'm told that none fits only when none does.
+6. **A refusal doesn't spoil my drawing.** The outline array stays untouched, and if no size fits, I'm told every offending angle.
