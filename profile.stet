@@ -1,0 +1,109 @@
+// The geometry of a cam of one size. Lengths are in millimeters.
+//
+// The roller slides up and down above the axle. Seen from the cam, its center travels around a
+// path, and the outline lies one roller's radius inside that path.
+
+import math { tau }
+
+// A place on the drawing. The axle is at (0, 0), x runs to the right and y runs up.
+pub data Point { x: F64, y: F64 }
+
+fn Point.length_squared(self) -> F64 { @x * @x + @y * @y }
+
+// It takes three samples to go around the axle.
+pub const min_samples = 3
+
+// The lifts are evenly spaced around one turn, and `radius` is the cam's where they're lowest.
+pub type Profile { lifts: [F64], lowest: F64, radius: Int, roller_radius: F64 }
+  where lifts.size >= min_samples
+
+pub fn Profile.new(lifts: [F64], radius: Int, roller_radius: F64) -> Profile {
+  require lifts.size >= min_samples
+
+  lowest = lifts.min() else never
+  Profile { lifts, lowest, radius, roller_radius }
+}
+
+// Returns where the roller touches the cam at a sample. The outline is laid out like a clock's
+// face, with sample 0 at the top.
+pub fn Profile.point(self, sample: Size) -> Point {
+  require sample < @lifts.size
+
+  contact = @contact(sample)
+  turn = F64(sample) * @step()
+  (sine, cosine) = (turn.sin(), turn.cos())
+  Point { x: contact.x * cosine + contact.y * sine, y: contact.y * cosine - contact.x * sine }
+}
+
+// The functions below see the cam as it stands when their sample is under the roller.
+
+// Returns where the roller touches the cam.
+fn Profile.contact(self, sample: Size) -> Point {
+  require sample < @lifts.size
+
+  heading = @heading(sample)
+
+  // This starts from the bottom of the roller, so that a level stretch gets its exact radius.
+  Point {
+    x: @roller_radius * heading.y,
+    y: F64(@radius) + @rise(sample) + @roller_radius * (1.0 - heading.x),
+  }
+}
+
+// Returns the direction of the roller's path, with a length of 1. It's that of the circle through
+// this sample and its two neighbors.
+fn Profile.heading(self, sample: Size) -> Point {
+  require sample < @lifts.size
+
+  (behind, ahead) = (@chord_behind(sample), @chord_ahead(sample))
+  x = ahead.x / ahead.length_squared() - behind.x / behind.length_squared()
+  y = ahead.y / ahead.length_squared() - behind.y / behind.length_squared()
+  length = x.hypot(y)
+  Point { x: x / length, y: y / length }
+}
+
+fn Profile.chord_ahead(self, sample: Size) -> Point {
+  require sample < @lifts.size
+
+  @chord(sample, @next(sample), @step())
+}
+
+fn Profile.chord_behind(self, sample: Size) -> Point {
+  require sample < @lifts.size
+
+  @chord(sample, @previous(sample), -@step())
+}
+
+// Returns the way from the roller's center at a sample to its center at a neighbor, which is `turn`
+// radians clockwise of it.
+fn Profile.chord(self, sample: Size, neighbor: Size, turn: F64) -> Point {
+  require sample < @lifts.size, neighbor < @lifts.size
+
+  height = @center_height(neighbor)
+
+  // This is height * (1 - cos(turn)), in a form that keeps its digits when samples are close.
+  half_sine = (turn / 2.0).sin()
+  droop = 2.0 * height * half_sine * half_sine
+  Point { x: height * turn.sin(), y: @lifts[neighbor] - @lifts[sample] - droop }
+}
+
+// Returns the distance from the axle to the roller's center.
+fn Profile.center_height(self, sample: Size) -> F64 {
+  require sample < @lifts.size
+
+  F64(@radius) + @roller_radius + @rise(sample)
+}
+
+// Returns how far the roller is above its lowest position.
+fn Profile.rise(self, sample: Size) -> F64 {
+  require sample < @lifts.size
+
+  @lifts[sample] - @lowest
+}
+
+// Returns the angle between two samples, in radians.
+fn Profile.step(self) -> F64 { tau / F64(@lifts.size) }
+
+fn Profile.next(self, sample: Size) -> Size { (sample + 1) % @lifts.size }
+
+fn Profile.previous(self, sample: Size) -> Size { (sample + @lifts.size - 1) % @lifts.size }
