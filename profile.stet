@@ -35,7 +35,48 @@ pub fn Profile.point(self, sample: Size) -> Point {
   Point { x: contact.x * cosine + contact.y * sine, y: contact.y * cosine - contact.x * sine }
 }
 
+// Returns true if the outline moves clockwise from this sample to the next. If it does at every
+// sample, it can't cross itself.
+pub fn Profile.runs_onward(self, sample: Size) -> Bool {
+  require sample < @lifts.size
+
+  (here, next) = (@point(sample), @point(@next(sample)))
+  here.y * next.x > here.x * next.y
+}
+
 // The functions below see the cam as it stands when their sample is under the roller.
+
+// Returns the slope in degrees, which is how far the cam's push leans from the way that the roller
+// slides. Engineers call it the pressure angle.
+pub fn Profile.slope(self, sample: Size) -> F64 {
+  require sample < @lifts.size
+
+  // The path is level at each tip of a zigzag, so the climb to each neighbor counts too.
+  heading = @heading(sample)
+  run = @center_height(sample) * @step()
+  behind = (@lifts[sample] - @lifts[@previous(sample)]).abs() / run
+  ahead = (@lifts[@next(sample)] - @lifts[sample]).abs() / run
+  max(heading.y.abs() / heading.x, max(behind, ahead)).atan().to_degrees()
+}
+
+// Returns true if the roller's path bends toward the axle less sharply than the roller's own rim.
+// A hollow always passes, since the outline there is wider than the roller.
+pub fn Profile.bends_gently(self, sample: Size) -> Bool {
+  require sample < @lifts.size
+
+  (heading, ahead) = (@heading(sample), @chord_ahead(sample))
+  curvature = 2.0 * (ahead.x * heading.y - ahead.y * heading.x) / ahead.length_squared()
+  curvature * @roller_radius < 1.0
+}
+
+// Returns true if the cam stays within `reach` of the axle at this sample.
+pub fn Profile.stays_within(self, sample: Size, reach: F64) -> Bool {
+  require sample < @lifts.size
+
+  // The wood has to come up to the bottom of the roller, even if they touch off to one side.
+  contact = @contact(sample)
+  F64(@radius) + @rise(sample) <= reach and contact.x.hypot(contact.y) <= reach
+}
 
 // Returns where the roller touches the cam.
 fn Profile.contact(self, sample: Size) -> Point {

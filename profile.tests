@@ -28,3 +28,52 @@ test "lifts are measured from the lowest one" {
     expect Profile.new(shifted, 20, 5.0).point(sample).is_at(expected.x, expected.y)
   }
 }
+
+test "the slope on an off-center disc is the lean of the line from its middle to the roller" {
+  profile = Profile.new(off_center_disc(3600, disc: 30.0, offset: 8.0, roller: 5.0), 22, 5.0)
+  for sample in 0..3600 by 50 {
+    lean = (8.0 * (F64(sample) / 10.0).to_radians().sin() / 35.0).asin().to_degrees()
+    expect profile.slope(sample).is_near(lean.abs(), 0.02)
+  }
+}
+
+test "a zigzag is steep, though its tips are level" {
+  profile = Profile.new(nods(360, 180, 1.0), 20, 5.0)
+  expect profile.slope(0).is_near(66.43, 0.01)  // This climbs 1 mm in 0.436 mm.
+}
+
+test "a step between the last sample and the first is steep on both sides" {
+  profile = Profile.new(List.filled_by(360, i => F64(i) / 36.0), 20, 5.0)
+  expect profile.slope(359) > 80.0 and profile.slope(0) > 80.0
+  expect profile.slope(358) < 5.0 and profile.slope(1) < 5.0
+}
+
+// The path's radius of curvature at the top of these nods is h * h / (h + 180), where h is the
+// height of the roller's center. That's 10 mm, the roller's radius, when h is 47.7 mm.
+test "a peak is too sharp just when the textbook's formula says so" {
+  lifts = nods(720, 6, 10.0)
+  expect not Profile.new(lifts, 27, 10.0).bends_gently(60)
+  expect Profile.new(lifts, 28, 10.0).bends_gently(60)
+}
+
+test "a hollow is never too sharp" {
+  expect Profile.new(nods(720, 6, 10.0), 1, 10.0).bends_gently(0)
+}
+
+test "the outline doubles back under a peak that's too sharp" {
+  lifts = nods(720, 6, 10.0)
+  expect not Profile.new(lifts, 27, 10.0).runs_onward(60)
+  expect Profile.new(lifts, 28, 10.0).runs_onward(60)
+}
+
+test "a cam may reach exactly to the wall" {
+  profile = Profile.new(nods(360, 1, 10.0), 20, each(0.1, 3.3, 5.0))
+  expect profile.stays_within(180, 30.0)
+  expect not profile.stays_within(180, 29.999)
+}
+
+test "a lopsided peak reaches past the bottom of the roller" {
+  profile = Profile.new([0.0, 0.0, 0.0, 0.0, 0.0, 10.0, 9.0, 5.0], 10, 8.0)
+  expect not profile.stays_within(5, 20.0)
+  expect profile.stays_within(5, 21.0)
+}
