@@ -1,1 +1,97 @@
-// Turns a sampled motion into the outline of a cam for a roller follower.
+// Turns a sampled motion into the outline of a cam for a roller follower. Lengths are in
+// millimeters, and angles are in degrees.
+
+import ./profile { Point, Profile, min_samples }
+
+// The parts of the toy that the cam has to work with.
+pub data Toy {
+  roller_radius: F64,
+
+  // The steepest slope (pressure angle) that won't jam. 30 is usual for a sliding rod.
+  slope_limit: F64,
+
+  // The radius to start from, which has to leave enough wood around the axle.
+  min_radius: Int,
+
+  // The inside width of the box. The cam turns in the middle of it.
+  box_width: Int,
+}
+
+// A mistake in the arguments.
+pub type BadInput =
+  | too_few_lifts
+  | lift_not_finite(Size)
+  | roller_radius
+  | slope_limit
+  | min_radius
+  | box_width
+  | outline_too_short
+
+pub type Problem = bad_input(BadInput) | no_fit
+
+// Finds the smallest cam that works, writes its outline, and returns its radius at the lowest lift.
+//
+// `lifts` has the roller's height at three or more evenly spaced angles, starting at 0 and stopping
+// short of 360. `outline` needs room for one point more than that, since the first is repeated to
+// close it. It's only changed if the call succeeds.
+export fn cut(lifts: [F64], toy: Toy, edit outline: [Point]) -> Int fails Problem {
+  if find_mistake(lifts, toy, outline.size) is some(mistake) { fail :bad_input(mistake) }
+
+  radius = choose_radius(lifts, toy)
+  if not passes(lifts, toy, radius) { fail :no_fit }
+
+  profile = Profile.new(lifts, radius, toy.roller_radius)
+  for sample in 0..lifts.size { outline[sample] = profile.point(sample) }
+  outline[lifts.size] = outline[0]
+  radius
+}
+
+fn find_mistake(lifts: [F64], toy: Toy, outline_size: Size) -> BadInput? {
+  if lifts.size < min_samples { return :too_few_lifts }
+  if lifts.find_where(lift => not lift.is_finite()) is some(at) { return :lift_not_finite(at) }
+  if not (toy.roller_radius.is_finite() and toy.roller_radius > 0.0) { return :roller_radius }
+  if not 0.0 < toy.slope_limit < 90.0 { return :slope_limit }
+  if toy.min_radius < 1 { return :min_radius }
+  if toy.box_width < 1 { return :box_width }
+  if outline_size <= lifts.size { return :outline_too_short }
+  none
+}
+
+// Returns the smallest radius that passes, or else the last one that was worth trying. Each is
+// tried in turn, since a cam can pass at one size and fail at a larger one.
+fn choose_radius(lifts: [F64], toy: Toy) -> Int {
+  require lifts.size >= min_samples
+
+  var radius = toy.min_radius
+  while not passes(lifts, toy, radius) and can_grow(lifts, toy, radius) { radius += 1 }
+  radius
+}
+
+// Returns true if the box has room for the highest lift on a cam that's 1 mm larger.
+fn can_grow(lifts: [F64], toy: Toy, radius: Int) -> Bool {
+  require lifts.size >= min_samples
+
+  if radius >= toy.box_width / 2 { return false }
+  larger = Profile.new(lifts, radius + 1, toy.roller_radius)
+  for sample in 0..lifts.size {
+    if not larger.roller_bottom(sample) <= toy.reach() { return false }
+  }
+
+  true
+}
+
+fn passes(lifts: [F64], toy: Toy, radius: Int) -> Bool {
+  require lifts.size >= min_samples
+
+  profile = Profile.new(lifts, radius, toy.roller_radius)
+  for sample in 0..lifts.size {
+    if not profile.slope(sample) <= toy.slope_limit { return false }
+    if not (profile.bends_gently(sample) and profile.runs_onward(sample)) { return false }
+    if not profile.stays_within(sample, toy.reach()) { return false }
+  }
+
+  true
+}
+
+// Returns the distance from the axle to the box's wall.
+fn Toy.reach(self) -> F64 { F64(@box_width) / 2.0 }

@@ -75,7 +75,14 @@ pub fn Profile.stays_within(self, sample: Size, reach: F64) -> Bool {
 
   // The wood has to come up to the bottom of the roller, even if they touch off to one side.
   contact = @contact(sample)
-  F64(@radius) + @rise(sample) <= reach and contact.x.hypot(contact.y) <= reach
+  @roller_bottom(sample) <= reach and contact.x.hypot(contact.y) <= reach
+}
+
+// Returns the distance from the axle to the bottom of the roller.
+pub fn Profile.roller_bottom(self, sample: Size) -> F64 {
+  require sample < @lifts.size
+
+  F64(@radius) + (@lifts[sample] - @lowest)
 }
 
 // Returns where the roller touches the cam.
@@ -87,7 +94,7 @@ fn Profile.contact(self, sample: Size) -> Point {
   // This starts from the bottom of the roller, so that a level stretch gets its exact radius.
   Point {
     x: @roller_radius * heading.y,
-    y: F64(@radius) + @rise(sample) + @roller_radius * (1.0 - heading.x),
+    y: @roller_bottom(sample) + @roller_radius * (1.0 - heading.x),
   }
 }
 
@@ -132,14 +139,7 @@ fn Profile.chord(self, sample: Size, neighbor: Size, turn: F64) -> Point {
 fn Profile.center_height(self, sample: Size) -> F64 {
   require sample < @lifts.size
 
-  F64(@radius) + @roller_radius + @rise(sample)
-}
-
-// Returns how far the roller is above its lowest position.
-fn Profile.rise(self, sample: Size) -> F64 {
-  require sample < @lifts.size
-
-  @lifts[sample] - @lowest
+  @roller_bottom(sample) + @roller_radius
 }
 
 // Returns the angle between two samples, in radians.
