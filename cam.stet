@@ -27,7 +27,34 @@ pub type BadInput =
   | box_width
   | outline_too_short
 
-pub type Problem = bad_input(BadInput) | no_fit
+// A sample where the cam doesn't work, for one or more of three reasons.
+pub data Offense {
+  // The position in `lifts`.
+  sample: Size,
+  angle: F64,
+  slope: F64,
+
+  // The slope is over the limit.
+  jams: Bool,
+
+  // The bend is too sharp for the roller, or the outline doubles back.
+  is_undercut: Bool,
+
+  // The cam would hit the box's wall.
+  hits_box: Bool,
+}
+
+// Why no size fits.
+pub data Misfit {
+  // The largest radius that leaves room in the box for the highest lift, or `min_radius` if even
+  // that doesn't.
+  radius: Int,
+
+  // All that's wrong with a cam of that radius, in order of angle.
+  offenses: List<Offense>,
+}
+
+pub type Problem = bad_input(BadInput) | no_fit(Misfit)
 
 // Finds the smallest cam that works, writes its outline, and returns its radius at the lowest lift.
 //
@@ -38,7 +65,8 @@ export fn cut(lifts: [F64], toy: Toy, edit outline: [Point]) -> Int fails Proble
   if find_mistake(lifts, toy, outline.size) is some(mistake) { fail :bad_input(mistake) }
 
   radius = choose_radius(lifts, toy)
-  if not passes(lifts, toy, radius) { fail :no_fit }
+  offenses = list_offenses(lifts, toy, radius)
+  if not offenses.is_empty() { fail :no_fit(Misfit { radius, offenses }) }
 
   profile = Profile.new(lifts, radius, toy.roller_radius)
   for sample in 0..lifts.size { outline[sample] = profile.point(sample) }
@@ -85,12 +113,36 @@ fn passes(lifts: [F64], toy: Toy, radius: Int) -> Bool {
 
   profile = Profile.new(lifts, radius, toy.roller_radius)
   for sample in 0..lifts.size {
-    if not profile.slope(sample) <= toy.slope_limit { return false }
-    if not (profile.bends_gently(sample) and profile.runs_onward(sample)) { return false }
-    if not profile.stays_within(sample, toy.reach()) { return false }
+    if offense_at(profile, toy, sample) is not none { return false }
   }
 
   true
+}
+
+fn list_offenses(lifts: [F64], toy: Toy, radius: Int) -> List<Offense> {
+  require lifts.size >= min_samples
+
+  profile = Profile.new(lifts, radius, toy.roller_radius)
+  var offenses = List<Offense>()
+  for sample in 0..lifts.size {
+    if offense_at(profile, toy, sample) is some(offense) { offenses.push(offense) }
+  }
+
+  offenses
+}
+
+// Each test asks whether the sample is good, so that a NaN from an overflow offends too.
+fn offense_at(profile: Profile, toy: Toy, sample: Size) -> Offense? {
+  require sample < profile.lifts.size
+
+  slope = profile.slope(sample)
+  jams = not slope <= toy.slope_limit
+  is_undercut = not (profile.bends_gently(sample) and profile.runs_onward(sample))
+  hits_box = not profile.stays_within(sample, toy.reach())
+  if not (jams or is_undercut or hits_box) { return none }
+
+  angle = 360.0 * F64(sample) / F64(profile.lifts.size)
+  Offense { sample, angle, slope, jams, is_undercut, hits_box }
 }
 
 // Returns the distance from the axle to the box's wall.

@@ -27,13 +27,16 @@ test "a cam grows until the roller can follow its peaks" {
 
 test "a cam may fill its box exactly" {
   expect radius_for(nods(720, 2, 20.0), Toy { ..bird, box_width: 84 }) == 22
-  expect radius_for(nods(720, 2, 20.0), Toy { ..bird, box_width: 83 }) fails :no_fit
+  expect radius_for(nods(720, 2, 20.0), Toy { ..bird, box_width: 83 }) fails :no_fit(_)
 }
 
 test "the widest box doesn't slow the search or overflow" {
   widest = Toy { ..bird, box_width: Int.max_value() }
   expect radius_for(nods(720, 2, 20.0), widest) == 22
-  expect radius_for(nods(720, 2, 20.0), Toy { ..widest, min_radius: Int.max_value() }) fails :no_fit
+  expect radius_for(nods(720, 2, 20.0), Toy {
+    ..widest,
+    min_radius: Int.max_value(),
+  }) fails :no_fit(_)
 }
 
 test "the outline is closed, and the rest of the array is left alone" {
@@ -45,7 +48,7 @@ test "the outline is closed, and the rest of the array is left alone" {
 
 test "the outline is untouched if no size fits" {
   var outline = old_drawing(361)
-  expect cut(nods(360, 2, 20.0), Toy { ..bird, box_width: 60 }, edit outline) fails :no_fit
+  expect cut(nods(360, 2, 20.0), Toy { ..bird, box_width: 60 }, edit outline) fails :no_fit(_)
   expect outline == old_drawing(361)
 }
 
@@ -74,4 +77,47 @@ test "a toy that can't be built is refused" {
   expect mistake_in(lifts, Toy { ..bird, slope_limit: 90.0 }) == :slope_limit
   expect mistake_in(lifts, Toy { ..bird, min_radius: 0 }) == :min_radius
   expect mistake_in(lifts, Toy { ..bird, box_width: 0 }) == :box_width
+}
+
+fn misfit_of(lifts: [F64], toy: Toy) -> Misfit {
+  radius = radius_for(lifts, toy) catch :no_fit(misfit) { return misfit }
+  panic("a radius of {radius} fits")
+}
+
+test "a sudden drop is listed by the angles on each side of it" {
+  snail = List.filled_by(36, i => F64((i + 27) % 36) / 3.5)
+  misfit = misfit_of(snail, Toy { ..bird, box_width: 80 })
+  expect misfit.radius == 30
+  expect misfit.offenses.map(offense => (offense.sample, offense.angle)) == [(8, 80.0), (9, 90.0)]
+  expect misfit.offenses.all(offense => offense.jams and not offense.is_undercut)
+
+  // The bottom of the roller is level with the wall at 80 degrees, and the lip juts out past it.
+  expect misfit.offenses.map(offense => offense.hits_box) == [true, false]
+
+  // It drops 10 mm while the roller's center, 35 mm from the axle, travels 6.11 mm.
+  expect misfit.offenses[1].slope.is_near(58.58, 0.01)
+}
+
+test "peaks that are too sharp are listed as undercut" {
+  toy = Toy { ..bird, roller_radius: 10.0, slope_limit: 60.0, box_width: 74 }
+  misfit = misfit_of(nods(360, 6, 10.0), toy)
+  expect misfit.radius == 27
+  expect misfit.offenses.all(offense => offense.is_undercut and not offense.jams)
+  expect misfit.offenses.all(offense => (offense.angle.floor_mod(60.0) - 30.0).abs() <= 3.0)
+  for peak in 30..360 by 60 {
+    expect misfit.offenses.any(offense => offense.sample == peak)
+  }
+}
+
+test "if the first radius is already too large, the angles that hit the box are listed" {
+  misfit = misfit_of(nods(8, 1, 10.0), Toy { ..bird, min_radius: 30, box_width: 76 })
+  expect misfit.radius == 30
+  expect misfit.offenses.map(offense => offense.angle) == [135.0, 180.0, 225.0]
+  expect misfit.offenses.all(offense => offense.hits_box)
+  expect not misfit.offenses.any(offense => offense.jams or offense.is_undercut)
+}
+
+test "lifts that overflow a float don't fit" {
+  misfit = misfit_of([-F64.max_value(), F64.max_value(), 0.0], bird)
+  expect misfit.offenses.size == 3
 }

@@ -10,11 +10,13 @@ pub data Point { x: F64, y: F64 }
 
 fn Point.length_squared(self) -> F64 { @x * @x + @y * @y }
 
+fn Point.is_clockwise_of(self, other: Point) -> Bool { @x * other.y > @y * other.x }
+
 // It takes three samples to go around the axle.
 pub const min_samples = 3
 
 // The lifts are evenly spaced around one turn, and `radius` is the cam's where they're lowest.
-pub type Profile { lifts: [F64], lowest: F64, radius: Int, roller_radius: F64 }
+pub type Profile { pub readonly lifts: [F64], lowest: F64, radius: Int, roller_radius: F64 }
   where lifts.size >= min_samples
 
 pub fn Profile.new(lifts: [F64], radius: Int, roller_radius: F64) -> Profile {
@@ -35,13 +37,13 @@ pub fn Profile.point(self, sample: Size) -> Point {
   Point { x: contact.x * cosine + contact.y * sine, y: contact.y * cosine - contact.x * sine }
 }
 
-// Returns true if the outline moves clockwise from this sample to the next. If it does at every
+// Returns true if the outline moves clockwise on both sides of this sample. If it does at every
 // sample, it can't cross itself.
 pub fn Profile.runs_onward(self, sample: Size) -> Bool {
   require sample < @lifts.size
 
-  (here, next) = (@point(sample), @point(@next(sample)))
-  here.y * next.x > here.x * next.y
+  here = @point(sample)
+  here.is_clockwise_of(@point(@previous(sample))) and @point(@next(sample)).is_clockwise_of(here)
 }
 
 // The functions below see the cam as it stands when their sample is under the roller.
