@@ -1,7 +1,8 @@
 // Turns a sampled motion into the outline of a cam for a roller follower. Lengths are in
 // millimeters, and angles are in degrees.
 
-import ./profile { Point, Profile, min_samples }
+import ./point { Point }
+import ./profile { Profile, min_samples }
 
 // The parts of the toy that the cam has to work with.
 pub data Toy {
@@ -9,6 +10,10 @@ pub data Toy {
 
   // The steepest slope (pressure angle) that won't jam. 30 is usual for a sliding rod.
   slope_limit: F64,
+
+  // How far the outline, joined by straight lines, may poke into the roller at a sample. 0.2 is
+  // about the width of a pencil line.
+  tolerance: F64,
 
   // The radius to start from, which has to leave enough wood around the axle.
   min_radius: Int,
@@ -23,6 +28,7 @@ pub type BadInput =
   | lift_not_finite(Size)
   | roller_radius
   | slope_limit
+  | tolerance
   | min_radius
   | box_width
   | outline_too_short
@@ -37,7 +43,8 @@ pub data Offense {
   // The slope is over the limit.
   jams: Bool,
 
-  // The bend is too sharp for the roller, or the outline doubles back.
+  // The roller can't follow here. The bend is too sharp, the outline doubles back, or another part
+  // of it is in the roller's way.
   is_undercut: Bool,
 
   // The cam would hit the box's wall.
@@ -68,9 +75,8 @@ export fn cut(lifts: [F64], toy: Toy, edit outline: [Point]) -> Int fails Proble
   offenses = list_offenses(lifts, toy, radius)
   if not offenses.is_empty() { fail :no_fit(Misfit { radius, offenses }) }
 
-  profile = Profile.new(lifts, radius, toy.roller_radius)
-  for sample in 0..lifts.size { outline[sample] = profile.point(sample) }
-  outline[lifts.size] = outline[0]
+  points = Profile.new(lifts, radius, toy.roller_radius).outline()
+  for at, point in points { outline[at] = point }
   radius
 }
 
@@ -79,6 +85,7 @@ fn find_mistake(lifts: [F64], toy: Toy, outline_size: Size) -> BadInput? {
   if lifts.find_where(lift => not lift.is_finite()) is some(at) { return :lift_not_finite(at) }
   if not (toy.roller_radius.is_finite() and toy.roller_radius > 0.0) { return :roller_radius }
   if not 0.0 < toy.slope_limit < 90.0 { return :slope_limit }
+  if not 0.0 < toy.tolerance < toy.roller_radius { return :tolerance }
   if toy.min_radius < 1 { return :min_radius }
   if toy.box_width < 1 { return :box_width }
   if outline_size <= lifts.size { return :outline_too_short }
@@ -112,8 +119,17 @@ fn passes(lifts: [F64], toy: Toy, radius: Int) -> Bool {
   require lifts.size >= min_samples
 
   profile = Profile.new(lifts, radius, toy.roller_radius)
+
+  // Most sizes fail here, which spares comparing each sample with the whole outline.
   for sample in 0..lifts.size {
-    if offense_at(profile, toy, sample) is not none { return false }
+    if not (profile.slope(sample) <= toy.slope_limit and profile.bends_gently(sample)) {
+      return false
+    }
+  }
+
+  outline = profile.outline()
+  for sample in 0..lifts.size {
+    if offense_at(profile, outline, toy, sample) is not none { return false }
   }
 
   true
@@ -123,21 +139,23 @@ fn list_offenses(lifts: [F64], toy: Toy, radius: Int) -> List<Offense> {
   require lifts.size >= min_samples
 
   profile = Profile.new(lifts, radius, toy.roller_radius)
+  outline = profile.outline()
   var offenses = List<Offense>()
   for sample in 0..lifts.size {
-    if offense_at(profile, toy, sample) is some(offense) { offenses.push(offense) }
+    if offense_at(profile, outline, toy, sample) is some(offense) { offenses.push(offense) }
   }
 
   offenses
 }
 
 // Each test asks whether the sample is good, so that a NaN from an overflow offends too.
-fn offense_at(profile: Profile, toy: Toy, sample: Size) -> Offense? {
+fn offense_at(profile: Profile, outline: [Point], toy: Toy, sample: Size) -> Offense? {
   require sample < profile.lifts.size
 
   slope = profile.slope(sample)
   jams = not slope <= toy.slope_limit
-  is_undercut = not (profile.bends_gently(sample) and profile.runs_onward(sample))
+  is_clear = profile.center(sample).is_clear_of(outline, toy.roller_radius - toy.tolerance)
+  is_undercut = not (profile.bends_gently(sample) and profile.runs_onward(sample) and is_clear)
   hits_box = not profile.stays_within(sample, toy.reach())
   if not (jams or is_undercut or hits_box) { return none }
 

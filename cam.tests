@@ -1,6 +1,13 @@
 import ./motions { nods }
 
-const bird = Toy { roller_radius: 5.0, slope_limit: 30.0, min_radius: 1, box_width: 200 }
+const bird = Toy {
+  roller_radius: 5.0,
+  slope_limit: 30.0,
+  tolerance: 0.2,
+  min_radius: 1,
+  box_width: 200,
+}
+
 const old_point = Point { x: 123.0, y: -456.0 }
 
 fn old_drawing(size: Size) -> List<Point> { List.filled(size, old_point) }
@@ -75,6 +82,8 @@ test "a toy that can't be built is refused" {
   expect mistake_in(lifts, Toy { ..bird, roller_radius: size }) == :roller_radius
   expect mistake_in(lifts, Toy { ..bird, slope_limit: size }) == :slope_limit
   expect mistake_in(lifts, Toy { ..bird, slope_limit: 90.0 }) == :slope_limit
+  expect mistake_in(lifts, Toy { ..bird, tolerance: size }) == :tolerance
+  expect mistake_in(lifts, Toy { ..bird, tolerance: 5.0 }) == :tolerance
   expect mistake_in(lifts, Toy { ..bird, min_radius: 0 }) == :min_radius
   expect mistake_in(lifts, Toy { ..bird, box_width: 0 }) == :box_width
 }
@@ -89,7 +98,10 @@ test "a sudden drop is listed by the angles on each side of it" {
   misfit = misfit_of(snail, Toy { ..bird, box_width: 80 })
   expect misfit.radius == 30
   expect misfit.offenses.map(offense => (offense.sample, offense.angle)) == [(8, 80.0), (9, 90.0)]
-  expect misfit.offenses.all(offense => offense.jams and not offense.is_undercut)
+  expect misfit.offenses.all(offense => offense.jams)
+
+  // At the foot of the drop, the cliff is in the roller's way.
+  expect misfit.offenses.map(offense => offense.is_undercut) == [false, true]
 
   // The bottom of the roller is level with the wall at 80 degrees, and the lip juts out past it.
   expect misfit.offenses.map(offense => offense.hits_box) == [true, false]
@@ -120,4 +132,15 @@ test "if the first radius is already too large, the angles that hit the box are 
 test "lifts that overflow a float don't fit" {
   misfit = misfit_of([-F64.max_value(), F64.max_value(), 0.0], bird)
   expect misfit.offenses.size == 3
+}
+
+test "a cam grows until the roller fits in a notch that's one sample wide" {
+  notched = List.filled_by(24, i => if i == 6 { 0.0 } else { 4.0 })
+  toy = Toy { ..bird, slope_limit: 60.0 }
+  loose_radius = radius_for(notched, Toy { ..toy, tolerance: 4.0 })
+  expect radius_for(notched, toy) > loose_radius
+
+  misfit = misfit_of(notched, Toy { ..toy, box_width: 2 * (loose_radius + 4) + 1 })
+  expect misfit.offenses.any(offense => offense.angle == 90.0)
+  expect misfit.offenses.all(offense => offense.is_undercut and not offense.jams)
 }

@@ -4,13 +4,7 @@
 // path, and the outline lies one roller's radius inside that path.
 
 import math { tau }
-
-// A place on the drawing. The axle is at (0, 0), x runs to the right and y runs up.
-pub data Point { x: F64, y: F64 }
-
-fn Point.length_squared(self) -> F64 { @x * @x + @y * @y }
-
-fn Point.is_clockwise_of(self, other: Point) -> Bool { @x * other.y > @y * other.x }
+import ./point { Point }
 
 // It takes three samples to go around the axle.
 pub const min_samples = 3
@@ -26,15 +20,27 @@ pub fn Profile.new(lifts: [F64], radius: Int, roller_radius: F64) -> Profile {
   Profile { lifts, lowest, radius, roller_radius }
 }
 
-// Returns where the roller touches the cam at a sample. The outline is laid out like a clock's
+// Returns a point for each sample, and then the first one again. They're laid out like a clock's
 // face, with sample 0 at the top.
+pub fn Profile.outline(self) -> List<Point> {
+  var points = List<Point>()
+  for sample in 0..@lifts.size { points.push(@point(sample)) }
+  points.push(@point(0))
+  points
+}
+
+// Returns where the roller touches the cam at a sample.
 pub fn Profile.point(self, sample: Size) -> Point {
   require sample < @lifts.size
 
-  contact = @contact(sample)
-  turn = F64(sample) * @step()
-  (sine, cosine) = (turn.sin(), turn.cos())
-  Point { x: contact.x * cosine + contact.y * sine, y: contact.y * cosine - contact.x * sine }
+  @contact(sample).turned_clockwise(F64(sample) * @step())
+}
+
+// Returns where the roller's center is at a sample.
+pub fn Profile.center(self, sample: Size) -> Point {
+  require sample < @lifts.size
+
+  Point { x: 0.0, y: @center_height(sample) }.turned_clockwise(F64(sample) * @step())
 }
 
 // Returns true if the outline moves clockwise on both sides of this sample. If it does at every

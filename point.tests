@@ -1,0 +1,15 @@
+fn at(x: F64, y: F64) -> Point { Point { x, y } }
+
+test "the nearest place on a line is an end, or straight across" {
+  (start, end) = (at(1.0, 1.0), at(5.0, 1.0))
+  expect at(-2.0, 5.0).distance_squared_to(start, end) == 25.0
+  expect at(2.0, -2.0).distance_squared_to(start, end) == 9.0
+  expect at(6.0, 2.0).distance_squared_to(start, end) == 2.0
+  expect at(1.0, 3.0).distance_squared_to(start, start) == 4.0
+}
+
+test "a path may come too close between its points" {
+  path = [at(-9.0, 9.0), at(-9.0, 2.0), at(9.0, 2.0)]
+  expect at(0.0, 0.0).is_clear_of(path, 2.0)
+  expect not at(0.0, 0.0).is_clear_of(path, 2.1)
+}
