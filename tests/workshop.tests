@@ -1,0 +1,191 @@
+// Cuts cams for generated toys, and measures each outline as if it were wood on the bench. Nothing
+// here calls the library's geometry.
+
+import math { pi, tau }
+import random
+import ../cam { Toy, cut }
+import ../point { Point }
+
+// Rounding may move a measurement by this much, in millimeters or degrees.
+const slack = 1e-7
+
+type Easing = sudden | straight | smooth
+type Height = Int where 0 <= it <= 30
+type Poses = List<Height> where 1 <= it.size <= 8
+type SampleCount = Int where 3 <= it <= 60
+type RollerSize = Int where 1 <= it <= 15
+type SlopeLimit = Int where 15 <= it <= 85
+type BoxWidth = Int where 20 <= it <= 240
+
+// The bird moves through `poses` in one turn.
+data Order {
+  poses: Poses,
+  easing: Easing,
+  samples: SampleCount,
+  roller: RollerSize,
+  slope_limit: SlopeLimit,
+  box_width: BoxWidth,
+}
+
+fn Order.lifts(self) -> List<F64> {
+  List.filled_by(@samples, sample => {
+    pose = sample * @poses.size / @samples
+    elapsed = F64(sample * @poses.size % @samples) / F64(@samples)
+    moved = match @easing {
+      :sudden => 0.0
+      :straight => elapsed
+      :smooth => (1.0 - (pi * elapsed).cos()) / 2.0
+    }
+
+    F64(@poses[pose]) + moved * F64(@poses[(pose + 1) % @poses.size] - @poses[pose])
+  })
+}
+
+fn Order.toy(self) -> Toy {
+  Toy {
+    roller_radius: F64(@roller),
+    slope_limit: F64(@slope_limit),
+    tolerance: 0.2,
+    min_radius: 1,
+    box_width: @box_width,
+  }
+}
+
+fn distance(a: Point, b: Point) -> F64 { (a.x - b.x).hypot(a.y - b.y) }
+
+fn direction(to: Point, from: Point) -> F64 { (to.y - from.y).atan2(to.x - from.x) }
+
+// Returns a number that's positive if a, b and c turn left, and negative if they turn right.
+fn turning(a: Point, b: Point, c: Point) -> F64 {
+  (b.x - a.x) * (c.y - a.y) - (b.y - a.y) * (c.x - a.x)
+}
+
+fn crosses_itself(outline: [Point]) -> Bool {
+  for i in 1..outline.size {
+    for j in 1..i {
+      (a, b, c, d) = (outline[i - 1], outline[i], outline[j - 1], outline[j])
+      if turning(a, b, c) * turning(a, b, d) < 0.0 and turning(c, d, a) * turning(c, d, b) < 0.0 {
+        return true
+      }
+    }
+  }
+
+  false
+}
+
+fn gap(center: Point, outline: [Point]) -> F64 {
+  var nearest = F64.infinity()
+  for i in 1..outline.size {
+    (a, b) = (outline[i - 1], outline[i])
+    along = (center.x - a.x) * (b.x - a.x) + (center.y - a.y) * (b.y - a.y)
+    share = (along / distance(a, b).powi(2)).clamp(0.0, 1.0)
+    foot = Point { x: a.x + share * (b.x - a.x), y: a.y + share * (b.y - a.y) }
+    nearest = min(nearest, distance(center, foot))
+  }
+
+  nearest
+}
+
+// Returns where the roller's center should be at each sample.
+fn wanted_centers(lifts: [F64], toy: Toy, radius: Int) -> List<Point> {
+  lowest = lifts.min() else never
+  List.filled_by(lifts.size, sample => {
+    height = F64(radius) + toy.roller_radius + lifts[sample] - lowest
+    turn = tau * F64(sample) / F64(lifts.size)
+    Point { x: height * turn.sin(), y: height * turn.cos() }
+  })
+}
+
+// Returns the angle between the rod and a push from `touch`, in degrees.
+fn lean(center: Point, touch: Point) -> F64 {
+  (x, y) = (center.x - touch.x, center.y - touch.y)
+  (x * center.y - y * center.x).abs().atan2(x * center.x + y * center.y).to_degrees()
+}
+
+const axle = Point { x: 0.0, y: 0.0 }
+
+fn expect_working_cam(lifts: [F64], toy: Toy, radius: Int, outline: [Point]) {
+  expect outline[lifts.size] == outline[0]
+  expect not crosses_itself(outline)
+  for sample, center in wanted_centers(lifts, toy, radius) {
+    touch = outline[sample]
+    expect distance(center, touch).is_near(toy.roller_radius, slack)
+    expect gap(center, outline) >= toy.roller_radius - toy.tolerance - slack
+    expect lean(center, touch) <= toy.slope_limit + slack
+    expect distance(axle, touch) <= F64(toy.box_width) / 2.0 + slack
+  }
+}
+
+// A plain version of the rules in README.md. Returns the most by which a cam breaks any of them,
+// which is negative if it passes with room to spare.
+fn excess(lifts: [F64], toy: Toy, radius: Int) -> F64 {
+  (count, roller, wall) = (lifts.size, toy.roller_radius, F64(toy.box_width) / 2.0)
+  centers = wanted_centers(lifts, toy, radius)
+  var outline = List<Point>(), excesses = List<F64>()
+  for i, here in centers {
+    (before, after) = (centers[(i + count - 1) % count], centers[(i + 1) % count])
+
+    // A tangent makes the same angle with a chord as the chord subtends at a third point.
+    tangent = direction(here, before) + direction(after, here) - direction(after, before)
+    touch = Point { x: here.x + roller * tangent.sin(), y: here.y - roller * tangent.cos() }
+    outline.push(touch)
+
+    sides = distance(before, here) * distance(here, after) * distance(before, after)
+    excesses.push(-2.0 * turning(before, here, after) / sides * roller - 1.0)
+    excesses.push(lean(here, touch) - toy.slope_limit)
+    for neighbor in [before, after] {
+      climb = (distance(axle, neighbor) - distance(axle, here)).abs()
+      run = distance(axle, here) * tau / F64(count)
+      excesses.push(climb.atan2(run).to_degrees() - toy.slope_limit)
+    }
+
+    excesses.push(max(distance(axle, touch), distance(axle, here) - roller) - wall)
+  }
+
+  outline.push(outline[0])
+  for i in 0..count { excesses.push(turning(axle, outline[i], outline[i + 1])) }
+  if excesses.all(each_excess => each_excess <= slack) {
+    for center in centers { excesses.push(roller - toy.tolerance - gap(center, outline)) }
+  }
+
+  excesses.max() else never
+}
+
+// Returns true if a cam was cut.
+fn check_order(order: Order) -> Bool {
+  (lifts, toy) = (order.lifts(), order.toy())
+  var outline = List.filled(lifts.size + 1, axle)
+  radius = cut(lifts, toy, edit outline) catch :no_fit(misfit) {
+    expect not misfit.offenses.is_empty() and outline.all(point => point == axle)
+    for any_radius in 1..=toy.box_width / 2 { expect excess(lifts, toy, any_radius) > -slack }
+    return false
+  }
+
+  expect_working_cam(lifts, toy, radius, outline)
+  expect excess(lifts, toy, radius) <= slack
+  for smaller in 1..radius { expect excess(lifts, toy, smaller) > -slack }
+  true
+}
+
+test "a cam works on the bench, and a plain version finds no smaller one" (order: Order) {
+  _ = check_order(order)
+}
+
+test "so it is for jagged motions with steep slopes, where far parts get in the roller's way" {
+  var rng = random.new(1), accepted = 0
+  for _ in 0..150 {
+    order = Order {
+      poses: List.filled_by(8, _ => rng.below(31)),
+      easing: :straight,
+      samples: 8 + 4 * rng.below(5),
+      roller: 8 + rng.below(8),
+      slope_limit: 80,
+      box_width: 160,
+    }
+
+    if check_order(order) { accepted += 1 }
+  }
+
+  // The test is only worth having if it meets both outcomes often.
+  expect 10 <= accepted <= 140
+}
