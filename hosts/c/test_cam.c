@@ -1,0 +1,86 @@
+// Tests the built library through its header, as the drawing program sees it.
+#include <math.h>
+#include <stdio.h>
+#include <stdlib.h>
+#include <string.h>
+#include "cam.h"
+
+#define EXPECT(condition) \
+  do { if (!(condition)) { fprintf(stderr, "line %d: %s\n", __LINE__, #condition); exit(1); } } while (0)
+
+enum { MAX_SAMPLES = 7200, OLD_BYTE = 0xA5 };
+
+static const cam_Toy bird = {
+  .roller_radius = 5, .slope_limit = 30, .tolerance = 0.2, .min_radius = 8, .box_width = 84,
+};
+static double lifts[MAX_SAMPLES];
+static cam_Point outline[MAX_SAMPLES + 2];
+
+// Two nods of 20 mm, which need a radius of 22 mm, and so fill the box.
+static void set_two_nods(size_t samples) {
+  for (size_t i = 0; i < samples; i++) lifts[i] = 10 * (1 - cos(4 * M_PI * i / samples));
+}
+
+static cam_IntOrProblem cut(size_t samples, cam_Toy toy, size_t outline_size) {
+  memset(outline, OLD_BYTE, sizeof outline);
+  return cam_cut((cam_F64Slice){lifts, samples}, &toy, (cam_MutablePointSlice){outline, outline_size});
+}
+
+static bool is_untouched_from(size_t point) {
+  const unsigned char *bytes = (const unsigned char *)outline;
+  for (size_t i = point * sizeof *outline; i < sizeof outline; i++) {
+    if (bytes[i] != OLD_BYTE) return false;
+  }
+  return true;
+}
+
+static void test_accepted(size_t samples) {
+  set_two_nods(samples);
+  cam_IntOrProblem result = cut(samples, bird, MAX_SAMPLES + 2);
+  EXPECT(result.kind == cam_IntOrProblem_ok && result.ok == 22);
+  EXPECT(hypot(outline[0].x, outline[0].y - 22) < 1e-6);
+  EXPECT(hypot(outline[samples / 4].x - 42, outline[samples / 4].y) < 1e-6);
+  EXPECT(memcmp(&outline[0], &outline[samples], sizeof *outline) == 0);
+  EXPECT(is_untouched_from(samples + 1));
+}
+
+static void test_no_fit(void) {
+  set_two_nods(360);
+  cam_Toy toy = bird;
+  toy.box_width = 83;
+  cam_IntOrProblem result = cut(360, toy, 361);
+  EXPECT(result.kind == cam_IntOrProblem_failed && result.failed.kind == cam_Problem_no_fit);
+  EXPECT(is_untouched_from(0));
+
+  cam_Misfit misfit = result.failed.no_fit;
+  EXPECT(misfit.radius == 21 && misfit.offenses.size > 0);
+  for (size_t i = 0; i < misfit.offenses.size; i++) {
+    cam_Offense offense = misfit.offenses.data[i];
+    EXPECT(offense.jams && !offense.is_undercut && !offense.hits_box);
+    EXPECT(offense.angle == offense.sample && 30 < offense.slope && offense.slope < 31);
+  }
+  cam_drop_Problem(&result.failed);
+}
+
+static bool is_refused(cam_IntOrProblem result, int mistake) {
+  return result.kind == cam_IntOrProblem_failed && result.failed.kind == cam_Problem_bad_input &&
+         result.failed.bad_input.kind == mistake && is_untouched_from(0);
+}
+
+static void test_bad_input(void) {
+  set_two_nods(360);
+  EXPECT(is_refused(cut(360, bird, 360), cam_BadInput_outline_too_short));
+  EXPECT(is_refused(cut(360, (cam_Toy){0}, 361), cam_BadInput_roller_radius));
+  EXPECT(is_refused(cam_cut((cam_F64Slice){0}, &bird, (cam_MutablePointSlice){0}), cam_BadInput_too_few_lifts));
+
+  lifts[7] = NAN;
+  cam_IntOrProblem result = cut(360, bird, 361);
+  EXPECT(is_refused(result, cam_BadInput_lift_not_finite) && result.failed.bad_input.lift_not_finite == 7);
+}
+
+int main(void) {
+  test_accepted(360);
+  test_accepted(MAX_SAMPLES);
+  test_no_fit();
+  test_bad_input();
+}
