@@ -1,8 +1,11 @@
 // Turns a sampled motion into the outline of a cam for a roller follower. Lengths are in
 // millimeters, and angles are in degrees.
 
+// A panic would close the drawing program.
+must not panic
+
 import ./point { Point }
-import ./profile { Profile, min_samples }
+import ./profile { Profile, headroom_only_shrinks, min_samples }
 
 // The parts of the toy that the cam has to work with.
 pub data Toy {
@@ -69,6 +72,34 @@ pub type Problem = bad_input(BadInput) | no_fit(Misfit)
 // short of 360. `outline` needs room for one point more than that, since the first is repeated to
 // close it. It's only changed if the call succeeds.
 export fn cut(lifts: [F64], toy: Toy, edit outline: [Point]) -> Int fails Problem {
+  claim terminates
+
+  // Only bad arguments are called bad, and no failure touches the drawing.
+  claim (fails :bad_input(_)) == not is_sound(lifts, toy, outline.size)
+  claim if fails { identical(outline, old outline) }
+
+  // The radius is the smallest that works.
+  claim if succeeds { result >= toy.min_radius and works(lifts, toy, result) }
+  claim if succeeds {
+    every radius in toy.min_radius..result { not works(lifts, toy, radius) }
+  }
+
+  // The array holds that cam's outline, which is closed, and the rest of it is as it was.
+  claim if succeeds {
+    identical(outline[..lifts.size + 1], Profile.new(lifts, result, toy.roller_radius).outline())
+      and identical(outline[lifts.size], outline[0])
+      and identical(outline[lifts.size + 1..], (old outline)[lifts.size + 1..])
+  }
+
+  // If none fits, then no radius at all would have, and the reason is given.
+  claim if fails :no_fit(_) {
+    every radius: Int { radius < toy.min_radius or not works(lifts, toy, radius) }
+  }
+
+  claim if fails :no_fit(misfit) {
+    not misfit.offenses.is_empty() and lists_faults(misfit.offenses, lifts, toy, misfit.radius)
+  }
+
   if find_mistake(lifts, toy, outline.size) is some(mistake) { fail :bad_input(mistake) }
 
   radius = choose_radius(lifts, toy)
@@ -80,7 +111,52 @@ export fn cut(lifts: [F64], toy: Toy, edit outline: [Point]) -> Int fails Proble
   radius
 }
 
+spec fn is_sound(lifts: [F64], toy: Toy, outline_size: Int) -> Bool {
+  3 <= lifts.size < outline_size
+    and every lift in lifts { lift.is_finite() }
+    and toy.roller_radius.is_finite()
+    and 0.0 < toy.tolerance < toy.roller_radius
+    and 0.0 < toy.slope_limit < 90.0
+    and toy.min_radius >= 1
+    and toy.box_width >= 1
+}
+
+spec fn works(lifts: [F64], toy: Toy, radius: Int) -> Bool {
+  lifts.size >= 3 and every sample in 0..lifts.size {
+    works_at(Profile.new(lifts, radius, toy.roller_radius), toy, sample)
+  }
+}
+
+spec fn works_at(profile: Profile, toy: Toy, sample: Int) -> Bool {
+  0 <= sample < profile.lifts.size
+    and profile.slope(sample) <= toy.slope_limit
+    and profile.bends_gently(sample)
+    and profile.runs_onward(sample)
+    and roller_is_clear(profile, sample, toy.roller_radius - toy.tolerance)
+    and profile.fits(sample, toy.box_width)
+}
+
+// No edge of the outline, including the one that closes it, is too near the roller's center.
+spec fn roller_is_clear(profile: Profile, sample: Int, distance: F64) -> Bool {
+  count = profile.lifts.size
+  0 <= sample < count and every edge in 0..count {
+    profile.center(sample).distance_squared_to(
+      profile.point(edge),
+      profile.point(if edge + 1 == count { 0 } else { edge + 1 }),
+    ) >= distance * distance
+  }
+}
+
+// The offenses name each sample that doesn't work, once and in order, and no other.
+spec fn lists_faults(offenses: [Offense], lifts: [F64], toy: Toy, radius: Int) -> Bool {
+  lifts.size >= 3
+    and offenses.map(offense => offense.sample) == range_list(0, lifts.size)
+      .filter(sample => not works_at(Profile.new(lifts, radius, toy.roller_radius), toy, sample))
+}
+
 fn find_mistake(lifts: [F64], toy: Toy, outline_size: Size) -> BadInput? {
+  claim (result is none) == is_sound(lifts, toy, outline_size)
+
   if lifts.size < min_samples { return :too_few_lifts }
   if lifts.find_where(lift => not lift.is_finite()) is some(at) { return :lift_not_finite(at) }
   if not (toy.roller_radius.is_finite() and toy.roller_radius > 0.0) { return :roller_radius }
@@ -97,8 +173,20 @@ fn find_mistake(lifts: [F64], toy: Toy, outline_size: Size) -> BadInput? {
 fn choose_radius(lifts: [F64], toy: Toy) -> Int {
   require lifts.size >= min_samples
 
+  claim result >= toy.min_radius
+  claim every smaller in toy.min_radius..result { not works(lifts, toy, smaller) }
+  claim works(lifts, toy, result)
+    or every larger: Int { larger <= result or not works(lifts, toy, larger) }
+
   var radius = toy.min_radius
-  while not passes(lifts, toy, radius) and can_grow(lifts, toy, radius) { radius += 1 }
+  while not passes(lifts, toy, radius) and can_grow(lifts, toy, radius) {
+    invariant radius >= toy.min_radius
+    invariant every smaller in toy.min_radius..radius { not works(lifts, toy, smaller) }
+    decreases toy.box_width / 2 - radius
+
+    radius += 1
+  }
+
   radius
 }
 
@@ -106,17 +194,37 @@ fn choose_radius(lifts: [F64], toy: Toy) -> Int {
 fn can_grow(lifts: [F64], toy: Toy, radius: Int) -> Bool {
   require lifts.size >= min_samples
 
+  claim if result { radius < toy.box_width / 2 }
+  claim result or every larger: Int { larger <= radius or not works(lifts, toy, larger) }
+
   if radius >= toy.box_width / 2 { return false }
-  larger = Profile.new(lifts, radius + 1, toy.roller_radius)
+  grown = Profile.new(lifts, radius + 1, toy.roller_radius)
   for sample in 0..lifts.size {
-    if not larger.roller_bottom(sample) <= toy.reach() { return false }
+    if not grown.has_headroom(sample, toy.box_width) {
+      prove every larger: Int { larger <= radius or not works(lifts, toy, larger) } by {
+        no_larger_cam_works(lifts, toy, sample, radius + 1, larger)
+      }
+
+      return false
+    }
   }
 
   true
 }
 
+proof fn no_larger_cam_works(lifts: [F64], toy: Toy, sample: Int, radius: Int, larger: Int) {
+  require lifts.size >= min_samples, 0 <= sample < lifts.size
+  require not Profile.new(lifts, radius, toy.roller_radius).has_headroom(sample, toy.box_width)
+
+  claim larger < radius or not works(lifts, toy, larger)
+
+  headroom_only_shrinks(lifts, toy.roller_radius, sample, toy.box_width, radius, larger)
+}
+
 fn passes(lifts: [F64], toy: Toy, radius: Int) -> Bool {
   require lifts.size >= min_samples
+
+  claim result == works(lifts, toy, radius)
 
   profile = Profile.new(lifts, radius, toy.roller_radius)
 
@@ -138,6 +246,9 @@ fn passes(lifts: [F64], toy: Toy, radius: Int) -> Bool {
 fn list_offenses(lifts: [F64], toy: Toy, radius: Int) -> List<Offense> {
   require lifts.size >= min_samples
 
+  claim lists_faults(result, lifts, toy, radius)
+  claim result.is_empty() == works(lifts, toy, radius)
+
   profile = Profile.new(lifts, radius, toy.roller_radius)
   outline = profile.outline()
   var offenses = List<Offense>()
@@ -152,16 +263,19 @@ fn list_offenses(lifts: [F64], toy: Toy, radius: Int) -> List<Offense> {
 fn offense_at(profile: Profile, outline: [Point], toy: Toy, sample: Size) -> Offense? {
   require sample < profile.lifts.size
 
+  claim if identical(outline, profile.outline()) {
+    (result is none) == works_at(profile, toy, sample)
+  }
+
+  claim if result is some(offense) { offense.sample == sample }
+
   slope = profile.slope(sample)
   jams = not slope <= toy.slope_limit
   is_clear = profile.center(sample).is_clear_of(outline, toy.roller_radius - toy.tolerance)
   is_undercut = not (profile.bends_gently(sample) and profile.runs_onward(sample) and is_clear)
-  hits_box = not profile.stays_within(sample, toy.reach())
+  hits_box = not profile.fits(sample, toy.box_width)
   if not (jams or is_undercut or hits_box) { return none }
 
   angle = 360.0 * F64(sample) / F64(profile.lifts.size)
   Offense { sample, angle, slope, jams, is_undercut, hits_box }
 }
-
-// Returns the distance from the axle to the box's wall.
-fn Toy.reach(self) -> F64 { F64(@box_width) / 2.0 }

@@ -23,6 +23,10 @@ pub fn Profile.new(lifts: [F64], radius: Int, roller_radius: F64) -> Profile {
 // Returns a point for each sample, and then the first one again. They're laid out like a clock's
 // face, with sample 0 at the top.
 pub fn Profile.outline(self) -> List<Point> {
+  claim result.size == @lifts.size + 1
+  claim every sample in 0..@lifts.size { identical(result[sample], @point(sample)) }
+  claim identical(result[@lifts.size], result[0])
+
   var points = List<Point>()
   for sample in 0..@lifts.size { points.push(@point(sample)) }
   points.push(@point(0))
@@ -77,17 +81,59 @@ pub fn Profile.bends_gently(self, sample: Size) -> Bool {
   curvature * @roller_radius < 1.0
 }
 
-// Returns true if the cam stays within `reach` of the axle at this sample.
-pub fn Profile.stays_within(self, sample: Size, reach: F64) -> Bool {
+// Returns true if this sample clears the walls of a box that has the axle in its middle.
+pub fn Profile.fits(self, sample: Size, box_width: Int) -> Bool {
   require sample < @lifts.size
 
-  // The wood has to come up to the bottom of the roller, even if they touch off to one side.
   contact = @contact(sample)
-  @roller_bottom(sample) <= reach and contact.x.hypot(contact.y) <= reach
+  @has_headroom(sample, box_width) and contact.x.hypot(contact.y) <= F64(box_width) / 2.0
+}
+
+// Returns true if the bottom of the roller is inside the box. The wood has to come up that far,
+// even if they touch off to one side.
+pub fn Profile.has_headroom(self, sample: Size, box_width: Int) -> Bool {
+  require sample < @lifts.size
+
+  // The first test is exact for a radius that's too large for a float to hold.
+  @radius <= box_width / 2 and @roller_bottom(sample) <= F64(box_width) / 2.0
+}
+
+pub proof fn headroom_only_shrinks(
+  lifts: [F64],
+  roller_radius: F64,
+  sample: Size,
+  box_width: Int,
+  radius: Int,
+  larger: Int,
+) {
+  require lifts.size >= min_samples, sample < lifts.size
+
+  claim if radius <= larger
+      and Profile.new(lifts, larger, roller_radius).has_headroom(sample, box_width) {
+    Profile.new(lifts, radius, roller_radius).has_headroom(sample, box_width)
+  }
+
+  lowest = lifts.min() else return
+  if Int.min_value() <= radius <= larger <= Int.max_value() {
+    conversion_keeps_order(radius, larger)
+    sum_keeps_order(F64(radius), F64(larger), lifts[sample] - lowest, F64(box_width) / 2.0)
+  }
+}
+
+proof fn conversion_keeps_order(small: Int, large: Int) {
+  require Int.min_value() <= small <= large <= Int.max_value()
+
+  claim -1e19 <= F64(small) <= F64(large) <= 1e19
+}
+
+proof fn sum_keeps_order(small: F64, large: F64, rise: F64, wall: F64) {
+  require small.is_finite(), large.is_finite(), small <= large
+
+  claim if large + rise <= wall { small + rise <= wall }
 }
 
 // Returns the distance from the axle to the bottom of the roller.
-pub fn Profile.roller_bottom(self, sample: Size) -> F64 {
+fn Profile.roller_bottom(self, sample: Size) -> F64 {
   require sample < @lifts.size
 
   F64(@radius) + (@lifts[sample] - @lowest)

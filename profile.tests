@@ -68,12 +68,16 @@ test "the outline doubles back under a peak that's too sharp" {
 
 test "a cam may reach exactly to the wall" {
   profile = Profile.new(nods(360, 1, 10.0), 20, each(0.1, 3.3, 5.0))
-  expect profile.stays_within(180, 30.0)
-  expect not profile.stays_within(180, 29.999)
+  expect profile.fits(180, 60)
+  expect not Profile.new(nods(360, 1, 10.001), 20, 5.0).fits(180, 60)
 }
 
 test "a lopsided peak reaches past the bottom of the roller" {
   profile = Profile.new([0.0, 0.0, 0.0, 0.0, 0.0, 10.0, 9.0, 5.0], 10, 8.0)
-  expect not profile.stays_within(5, 20.0)
-  expect profile.stays_within(5, 21.0)
+  expect not profile.fits(5, 40)
+  expect profile.fits(5, 42)
+}
+
+test "a radius that a float would round down to the wall doesn't fit" {
+  expect not Profile.new([0.0, 0.0, 0.0], (1 << 60) + 1, 5.0).fits(0, 1 << 61)
 }
