@@ -91,6 +91,17 @@ export fn cut(lifts: [F64], toy: Toy, edit outline: [Point]) -> Int fails Proble
       and identical(outline[lifts.size + 1..], (old outline)[lifts.size + 1..])
   }
 
+  // Whatever `works` says, the line to saw never turns back, and the highest lift is in the box.
+  claim if succeeds {
+    every i in 0..lifts.size {
+      outline[i + 1].x * outline[i].y > outline[i + 1].y * outline[i].x
+    }
+  }
+
+  claim if succeeds and lifts.min() is some(lowest) {
+    every lift in lifts { F64(result) + (lift - lowest) <= F64(toy.box_width) / 2.0 }
+  }
+
   // If none fits, then no radius at all would have, and the reason is given.
   claim if fails :no_fit(_) {
     every radius: Int { radius < toy.min_radius or not works(lifts, toy, radius) }
@@ -98,6 +109,10 @@ export fn cut(lifts: [F64], toy: Toy, edit outline: [Point]) -> Int fails Proble
 
   claim if fails :no_fit(misfit) {
     not misfit.offenses.is_empty() and lists_faults(misfit.offenses, lifts, toy, misfit.radius)
+  }
+
+  claim if fails :no_fit(misfit) {
+    every offense in misfit.offenses { has_its_angle(offense, lifts.size) }
   }
 
   if find_mistake(lifts, toy, outline.size) is some(mistake) { fail :bad_input(mistake) }
@@ -152,6 +167,10 @@ spec fn lists_faults(offenses: [Offense], lifts: [F64], toy: Toy, radius: Int) -
   lifts.size >= 3
     and offenses.map(offense => offense.sample) == range_list(0, lifts.size)
       .filter(sample => not works_at(Profile.new(lifts, radius, toy.roller_radius), toy, sample))
+}
+
+spec fn has_its_angle(offense: Offense, samples: Size) -> Bool {
+  identical(offense.angle, 360.0 * F64(offense.sample) / F64(samples))
 }
 
 fn find_mistake(lifts: [F64], toy: Toy, outline_size: Size) -> BadInput? {
@@ -248,11 +267,17 @@ fn list_offenses(lifts: [F64], toy: Toy, radius: Int) -> List<Offense> {
 
   claim lists_faults(result, lifts, toy, radius)
   claim result.is_empty() == works(lifts, toy, radius)
+  claim every offense in result { has_its_angle(offense, lifts.size) }
 
   profile = Profile.new(lifts, radius, toy.roller_radius)
   outline = profile.outline()
   var offenses = List<Offense>()
   for sample in 0..lifts.size {
+    invariant every offense in offenses { has_its_angle(offense, lifts.size) }
+    invariant offenses.map(offense => offense.sample)
+      == range_list(0, sample).filter(done => not works_at(profile, toy, done))
+    invariant offenses.is_empty() == every done in 0..sample { works_at(profile, toy, done) }
+
     if offense_at(profile, outline, toy, sample) is some(offense) { offenses.push(offense) }
   }
 
@@ -267,7 +292,9 @@ fn offense_at(profile: Profile, outline: [Point], toy: Toy, sample: Size) -> Off
     (result is none) == works_at(profile, toy, sample)
   }
 
-  claim if result is some(offense) { offense.sample == sample }
+  claim if result is some(offense) {
+    offense.sample == sample and has_its_angle(offense, profile.lifts.size)
+  }
 
   slope = profile.slope(sample)
   jams = not slope <= toy.slope_limit
