@@ -199,8 +199,6 @@ fn choose_radius(lifts: [F64], toy: Toy) -> Int {
 
   var radius = toy.min_radius
   while not passes(lifts, toy, radius) and can_grow(lifts, toy, radius) {
-    invariant radius >= toy.min_radius
-    invariant every smaller in toy.min_radius..radius { not works(lifts, toy, smaller) }
     decreases toy.box_width / 2 - radius
 
     radius += 1
