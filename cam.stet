@@ -151,14 +151,16 @@ spec fn works_at(profile: Profile, toy: Toy, sample: Int) -> Bool {
     and profile.fits(sample, toy.box_width)
 }
 
-// No edge of the outline, including the one that closes it, is too near the roller's center.
+// No edge of the outline, including the one that closes it, is too near the roller's center or
+// passes over it.
 spec fn roller_is_clear(profile: Profile, sample: Int, distance: F64) -> Bool {
   count = profile.lifts.size
   0 <= sample < count and every edge in 0..count {
-    profile.center(sample).distance_squared_to(
-      profile.point(edge),
-      profile.point(if edge + 1 == count { 0 } else { edge + 1 }),
-    ) >= distance * distance
+    center = profile.center(sample)
+    (start, end) =
+      (profile.point(edge), profile.point(if edge + 1 == count { 0 } else { edge + 1 }))
+    center.distance_squared_to(start, end) >= distance * distance
+      and not center.is_under(start, end)
   }
 }
 
@@ -296,11 +298,33 @@ fn offense_at(profile: Profile, outline: [Point], toy: Toy, sample: Size) -> Off
 
   slope = profile.slope(sample)
   jams = not slope <= toy.slope_limit
-  is_clear = profile.center(sample).is_clear_of(outline, toy.roller_radius - toy.tolerance)
+  is_clear = clears_roller(profile, outline, sample, toy.roller_radius - toy.tolerance)
   is_undercut = not (profile.bends_gently(sample) and profile.runs_onward(sample) and is_clear)
   hits_box = not profile.fits(sample, toy.box_width)
   if not (jams or is_undercut or hits_box) { return none }
 
   angle = 360.0 * F64(sample) / F64(profile.lifts.size)
   Offense { sample, angle, slope, jams, is_undercut, hits_box }
+}
+
+// Returns true if the roller's center is outside the outline, and at least `distance` from it.
+fn clears_roller(profile: Profile, outline: [Point], sample: Size, distance: F64) -> Bool {
+  require sample < profile.lifts.size
+
+  claim if identical(outline, profile.outline()) {
+    result == roller_is_clear(profile, sample, distance)
+  }
+
+  prove if identical(outline, profile.outline()) {
+    every edge in 0..profile.lifts.size {
+      identical(outline[edge], profile.point(edge))
+        and identical(
+          outline[edge + 1],
+          profile.point(if edge + 1 == profile.lifts.size { 0 } else { edge + 1 }),
+        )
+    }
+  }
+
+  center = profile.center(sample)
+  center.is_clear_of(outline, distance) and not center.is_inside(outline)
 }

@@ -14,8 +14,31 @@ pub fn Point.turned_clockwise(self, turn: F64) -> Point {
 // Returns true if this is less than half a turn clockwise of `other`, as seen from the axle.
 pub fn Point.is_clockwise_of(self, other: Point) -> Bool { @x * other.y > @y * other.x }
 
+// Returns true if a line of `path` that runs clockwise has this point between it and the axle.
+pub fn Point.is_inside(self, path: [Point]) -> Bool {
+  claim result == any end in 1..path.size { @is_under(path[end - 1], path[end]) }
+
+  for end in 1..path.size {
+    if @is_under(path[end - 1], path[end]) { return true }
+  }
+
+  false
+}
+
+// Returns true if this is in the triangle that runs clockwise from the axle to `start` and `end`.
+// The two sides that meet at the axle count, so that nothing slips between neighboring triangles.
+pub fn Point.is_under(self, start: Point, end: Point) -> Bool {
+  not start.is_clockwise_of(self)
+    and not @is_clockwise_of(end)
+    and (@x - start.x) * (end.y - start.y) > (@y - start.y) * (end.x - start.x)
+}
+
 // Returns true if the straight lines that join `path` all stay at least `distance` away.
 pub fn Point.is_clear_of(self, path: [Point], distance: F64) -> Bool {
+  claim result == every end in 1..path.size {
+    @distance_squared_to(path[end - 1], path[end]) >= distance * distance
+  }
+
   for end in 1..path.size {
     if not @distance_squared_to(path[end - 1], path[end]) >= distance * distance { return false }
   }

@@ -13,3 +13,13 @@ test "a path may come too close between its points" {
   expect at(0.0, 0.0).is_clear_of(path, 2.0)
   expect not at(0.0, 0.0).is_clear_of(path, 2.1)
 }
+
+test "a point is inside a path if a line passes over it, even at a corner" {
+  diamond = [at(0.0, 4.0), at(4.0, 0.0), at(0.0, -4.0), at(-4.0, 0.0), at(0.0, 4.0)]
+  (x, y) = (each(-5..=5), each(-5..=5))
+  expect at(F64(x), F64(y)).is_inside(diamond) == (x.abs() + y.abs() < 4)
+}
+
+test "a line that runs counterclockwise has nothing under it" {
+  expect not at(F64(each(-5..=5)), F64(each(-5..=5))).is_under(at(4.0, 0.0), at(0.0, 4.0))
+}

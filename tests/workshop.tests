@@ -86,6 +86,39 @@ fn gap(center: Point, outline: [Point]) -> F64 {
   nearest
 }
 
+// Returns the outline as it stands when the way from the axle to `center` points straight up.
+fn upright(outline: [Point], center: Point) -> List<Point> {
+  turn = pi / 2.0 - direction(center, axle)
+  outline.map(point => {
+    (reach, bearing) = (distance(axle, point), direction(point, axle) + turn)
+    Point { x: reach * bearing.cos(), y: reach * bearing.sin() }
+  })
+}
+
+// Lowers a roller onto an outline from straight above the axle, and returns the height at which its
+// center stops. A roller of size 0 finds the top of the wood.
+fn resting_height(outline: [Point], roller: F64) -> F64 {
+  var height = 0.0
+  for i in 1..outline.size {
+    (a, b) = (outline[i - 1], outline[i])
+
+    // It can land on a corner, or on an edge that faces up.
+    if a.x.abs() < roller {
+      height = max(height, a.y + (roller * roller - a.x * a.x).sqrt())
+    }
+
+    if a.x < b.x {
+      tilt = direction(b, a)
+      share = (roller * tilt.sin() - a.x) / (b.x - a.x)
+      if 0.0 <= share <= 1.0 {
+        height = max(height, a.y + share * (b.y - a.y) + roller * tilt.cos())
+      }
+    }
+  }
+
+  height
+}
+
 // Returns where the roller's center should be at each sample.
 fn wanted_centers(lifts: [F64], toy: Toy, radius: Int) -> List<Point> {
   lowest = lifts.min() else never
@@ -113,6 +146,12 @@ fn expect_working_cam(lifts: [F64], toy: Toy, radius: Int, outline: [Point]) {
     expect gap(center, outline) >= toy.roller_radius - toy.tolerance - slack
     expect lean(center, touch) <= toy.slope_limit + slack
     expect distance(axle, touch) <= F64(toy.box_width) / 2.0 + slack
+
+    // The roller can't sink below its lift, and one that's smaller by the tolerance gets down to
+    // it.
+    (wood, wanted) = (upright(outline, center), distance(axle, center))
+    expect resting_height(wood, toy.roller_radius) >= wanted - slack
+    expect resting_height(wood, toy.roller_radius - toy.tolerance) <= wanted + slack
   }
 }
 
@@ -145,15 +184,17 @@ fn excess(lifts: [F64], toy: Toy, radius: Int) -> F64 {
   outline.push(outline[0])
   for i in 0..count { excesses.push(turning(axle, outline[i], outline[i + 1])) }
   if excesses.all(each_excess => each_excess <= slack) {
-    for center in centers { excesses.push(roller - toy.tolerance - gap(center, outline)) }
+    for center in centers {
+      excesses.push(roller - toy.tolerance - gap(center, outline))
+      excesses.push(resting_height(upright(outline, center), 0.0) - distance(axle, center))
+    }
   }
 
   excesses.max() else never
 }
 
 // Returns true if a cam was cut.
-fn check_order(order: Order) -> Bool {
-  (lifts, toy) = (order.lifts(), order.toy())
+fn check_cut(lifts: [F64], toy: Toy) -> Bool {
   var outline = List.filled(lifts.size + 1, axle)
   radius = cut(lifts, toy, edit outline) catch :no_fit(misfit) {
     expect not misfit.offenses.is_empty() and outline.all(point => point == axle)
@@ -168,7 +209,7 @@ fn check_order(order: Order) -> Bool {
 }
 
 test "a cam works on the bench, and a plain version finds no smaller one" (order: Order) {
-  _ = check_order(order)
+  _ = check_cut(order.lifts(), order.toy())
 }
 
 test "so it is for jagged motions with steep slopes, where far parts get in the roller's way" {
@@ -183,9 +224,17 @@ test "so it is for jagged motions with steep slopes, where far parts get in the 
       box_width: 160,
     }
 
-    if check_order(order) { accepted += 1 }
+    if check_cut(order.lifts(), order.toy()) { accepted += 1 }
   }
 
   // The test is only worth having if it meets both outcomes often.
   expect 10 <= accepted <= 140
+}
+
+// At a radius of 4, the line down into this notch passes 1.9 mm over the roller's center. That's
+// far enough from the center for the tolerance, but on the wrong side of it.
+test "a cam grows until the roller's center is out of the wood" {
+  notched = List.filled_by(24, i => if i == 6 { 0.0 } else if i == 7 { 5.0 } else { 20.0 })
+  toy = Toy { roller_radius: 3.0, slope_limit: 85.0, tolerance: 2.5, min_radius: 1, box_width: 200 }
+  expect check_cut(notched, toy)
 }
