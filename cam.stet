@@ -117,9 +117,10 @@ export fn cut(lifts: [F64], toy: Toy, edit outline: [Point]) -> Int fails Proble
 
   if find_mistake(lifts, toy, outline.size) is some(mistake) { fail :bad_input(mistake) }
 
-  radius = choose_radius(lifts, toy)
-  offenses = list_offenses(lifts, toy, radius)
-  if not offenses.is_empty() { fail :no_fit(Misfit { radius, offenses }) }
+  (radius, has_passed) = choose_radius(lifts, toy)
+  if not has_passed {
+    fail :no_fit(Misfit { radius, offenses: list_offenses(lifts, toy, radius) })
+  }
 
   points = Profile.new(lifts, radius, toy.roller_radius).outline()
   for at, point in points { outline[at] = point }
@@ -189,24 +190,24 @@ fn find_mistake(lifts: [F64], toy: Toy, outline_size: Size) -> BadInput? {
   none
 }
 
-// Returns the smallest radius that passes, or else the last one that was worth trying. Each is
-// tried in turn, since a cam can pass at one size and fail at a larger one.
-fn choose_radius(lifts: [F64], toy: Toy) -> Int {
+// Returns the smallest radius that passes and true, or else the last one that was worth trying and
+// false. Each is tried in turn, since a cam can pass at one size and fail at a larger one.
+fn choose_radius(lifts: [F64], toy: Toy) -> (Int, Bool) {
   require lifts.size >= min_samples
 
-  claim result >= toy.min_radius
-  claim every smaller in toy.min_radius..result { not works(lifts, toy, smaller) }
-  claim works(lifts, toy, result)
-    or every larger: Int { larger <= result or not works(lifts, toy, larger) }
+  claim result.0 >= toy.min_radius and result.1 == works(lifts, toy, result.0)
+  claim every smaller in toy.min_radius..result.0 { not works(lifts, toy, smaller) }
+  claim result.1 or every larger: Int { larger <= result.0 or not works(lifts, toy, larger) }
 
   var radius = toy.min_radius
-  while not passes(lifts, toy, radius) and can_grow(lifts, toy, radius) {
+  while not passes(lifts, toy, radius) {
     decreases toy.box_width / 2 - radius
 
+    if not can_grow(lifts, toy, radius) { return (radius, false) }
     radius += 1
   }
 
-  radius
+  (radius, true)
 }
 
 // Returns true if the box has room for the highest lift on a cam that's 1 mm larger.
