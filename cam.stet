@@ -74,8 +74,9 @@ pub type Problem = bad_input(BadInput) | no_fit(Misfit)
 export fn cut(lifts: [F64], toy: Toy, edit outline: [Point]) -> Int fails Problem {
   claim terminates
 
-  // Only bad arguments are called bad, and no failure touches the drawing.
+  // Only bad arguments are called bad, the first one is named, and no failure touches the drawing.
   claim (fails :bad_input(_)) == not is_sound(lifts, toy, outline.size)
+  claim if fails :bad_input(mistake) { is_first_mistake(mistake, lifts, toy, outline.size) }
   claim if fails { identical(outline, old outline) }
 
   // The radius is the smallest that works.
@@ -137,6 +138,39 @@ spec fn is_sound(lifts: [F64], toy: Toy, outline_size: Int) -> Bool {
     and toy.box_width >= 1
 }
 
+spec fn is_first_mistake(mistake: BadInput, lifts: [F64], toy: Toy, outline_size: Int) -> Bool {
+  has_mistake(mistake, lifts, toy, outline_size) and every other: BadInput {
+    if rank(other) < rank(mistake) { not has_mistake(other, lifts, toy, outline_size) }
+  }
+}
+
+spec fn has_mistake(mistake: BadInput, lifts: [F64], toy: Toy, outline_size: Int) -> Bool {
+  match mistake {
+    :too_few_lifts => lifts.size < 3
+    :lift_not_finite(at) => at < lifts.size and not lifts[at].is_finite()
+    :roller_radius => not (toy.roller_radius.is_finite() and toy.roller_radius > 0.0)
+    :slope_limit => not 0.0 < toy.slope_limit < 90.0
+    :tolerance => not 0.0 < toy.tolerance < toy.roller_radius
+    :min_radius => toy.min_radius < 1
+    :box_width => toy.box_width < 1
+    :outline_too_short => outline_size < lifts.size + 1
+  }
+}
+
+// Where a mistake is: in which argument of `cut`, and then in which of its lifts or fields.
+spec fn rank(mistake: BadInput) -> (Int, Int) {
+  match mistake {
+    :too_few_lifts => (1, -1)
+    :lift_not_finite(at) => (1, at)
+    :roller_radius => (2, 0)
+    :slope_limit => (2, 1)
+    :tolerance => (2, 2)
+    :min_radius => (2, 3)
+    :box_width => (2, 4)
+    :outline_too_short => (3, 0)
+  }
+}
+
 spec fn works(lifts: [F64], toy: Toy, radius: Int) -> Bool {
   lifts.size >= 3 and every sample in 0..lifts.size {
     works_at(Profile.new(lifts, radius, toy.roller_radius), toy, sample)
@@ -178,6 +212,7 @@ spec fn has_its_angle(offense: Offense, samples: Size) -> Bool {
 
 fn find_mistake(lifts: [F64], toy: Toy, outline_size: Size) -> BadInput? {
   claim (result is none) == is_sound(lifts, toy, outline_size)
+  claim if result is some(mistake) { is_first_mistake(mistake, lifts, toy, outline_size) }
 
   if lifts.size < min_samples { return :too_few_lifts }
   if lifts.find_where(lift => not lift.is_finite()) is some(at) { return :lift_not_finite(at) }

@@ -88,6 +88,36 @@ test "a toy that can't be built is refused" {
   expect mistake_in(lifts, Toy { ..bird, box_width: 0 }) == :box_width
 }
 
+test "as each bad argument is mended, the next one is named" {
+  var lifts: List<F64> = [0.0, F64.nan()]
+  var toy = Toy {
+    roller_radius: 0.0,
+    slope_limit: 0.0,
+    tolerance: 0.0,
+    min_radius: 0,
+    box_width: 0,
+  }
+
+  expect mistake_in(lifts, toy, 0) == :too_few_lifts
+  lifts.push(F64.infinity())
+  expect mistake_in(lifts, toy, 0) == :lift_not_finite(1)
+  lifts[1] = 1.0
+  expect mistake_in(lifts, toy, 0) == :lift_not_finite(2)
+  lifts[2] = 0.0
+  expect mistake_in(lifts, toy, 0) == :roller_radius
+  toy.roller_radius = 5.0
+  expect mistake_in(lifts, toy, 0) == :slope_limit
+  toy.slope_limit = 30.0
+  expect mistake_in(lifts, toy, 0) == :tolerance
+  toy.tolerance = 0.2
+  expect mistake_in(lifts, toy, 0) == :min_radius
+  toy.min_radius = 1
+  expect mistake_in(lifts, toy, 0) == :box_width
+  toy.box_width = 1
+  expect mistake_in(lifts, toy, 0) == :outline_too_short
+  expect mistake_in(lifts, toy, 4) is none
+}
+
 fn misfit_of(lifts: [F64], toy: Toy) -> Misfit {
   radius = radius_for(lifts, toy) catch :no_fit(misfit) { return misfit }
   panic("a radius of {radius} fits")
