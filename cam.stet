@@ -112,8 +112,20 @@ export fn cut(lifts: [F64], toy: Toy, edit outline: [Point]) -> Int fails Proble
     not misfit.offenses.is_empty() and lists_faults(misfit.offenses, lifts, toy, misfit.radius)
   }
 
+  // Each offense says where it is, how steep it is, and all that's wrong there.
   claim if fails :no_fit(misfit) {
-    every offense in misfit.offenses { has_its_angle(offense, lifts.size) }
+    every offense in misfit.offenses {
+      has_its_angle(offense, lifts.size)
+        and has_its_reasons(offense, Profile.new(lifts, misfit.radius, toy.roller_radius), toy)
+    }
+  }
+
+  // The maker always has something to change, and a slope that's over her limit is called a jam.
+  claim if fails :no_fit(misfit) {
+    every offense in misfit.offenses {
+      (offense.jams or offense.is_undercut or offense.hits_box)
+        and offense.jams != (offense.slope <= toy.slope_limit)
+    }
   }
 
   if find_mistake(lifts, toy, outline.size) is some(mistake) { fail :bad_input(mistake) }
@@ -210,6 +222,19 @@ spec fn has_its_angle(offense: Offense, samples: Size) -> Bool {
   identical(offense.angle, 360.0 * F64(offense.sample) / F64(samples))
 }
 
+// The offense gives its sample's slope, and each reason exactly if it applies.
+spec fn has_its_reasons(offense: Offense, profile: Profile, toy: Toy) -> Bool {
+  sample = offense.sample
+  if sample >= profile.lifts.size { return false }
+  can_follow = profile.bends_gently(sample)
+    and profile.runs_onward(sample)
+    and roller_is_clear(profile, sample, toy.roller_radius - toy.tolerance)
+  identical(offense.slope, profile.slope(sample))
+    and offense.jams != (profile.slope(sample) <= toy.slope_limit)
+    and offense.is_undercut != can_follow
+    and offense.hits_box != profile.fits(sample, toy.box_width)
+}
+
 fn find_mistake(lifts: [F64], toy: Toy, outline_size: Size) -> BadInput? {
   claim (result is none) == is_sound(lifts, toy, outline_size)
   claim if result is some(mistake) { is_first_mistake(mistake, lifts, toy, outline_size) }
@@ -303,13 +328,19 @@ fn list_offenses(lifts: [F64], toy: Toy, radius: Int) -> List<Offense> {
 
   claim lists_faults(result, lifts, toy, radius)
   claim result.is_empty() == works(lifts, toy, radius)
-  claim every offense in result { has_its_angle(offense, lifts.size) }
+  claim every offense in result {
+    has_its_angle(offense, lifts.size)
+      and has_its_reasons(offense, Profile.new(lifts, radius, toy.roller_radius), toy)
+  }
 
   profile = Profile.new(lifts, radius, toy.roller_radius)
   outline = profile.outline()
   var offenses = List<Offense>()
   for sample in 0..lifts.size {
-    invariant every offense in offenses { has_its_angle(offense, lifts.size) }
+    invariant every offense in offenses {
+      has_its_angle(offense, lifts.size) and has_its_reasons(offense, profile, toy)
+    }
+
     invariant offenses.map(offense => offense.sample)
       == range_list(0, sample).filter(done => not works_at(profile, toy, done))
     invariant offenses.is_empty() == every done in 0..sample { works_at(profile, toy, done) }
@@ -330,6 +361,10 @@ fn offense_at(profile: Profile, outline: [Point], toy: Toy, sample: Size) -> Off
 
   claim if result is some(offense) {
     offense.sample == sample and has_its_angle(offense, profile.lifts.size)
+  }
+
+  claim if identical(outline, profile.outline()) and result is some(offense) {
+    has_its_reasons(offense, profile, toy)
   }
 
   slope = profile.slope(sample)
