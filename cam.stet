@@ -112,6 +112,9 @@ export fn cut(lifts: [F64], toy: Toy, edit outline: [Point]) -> Int fails Proble
     not misfit.offenses.is_empty() and lists_faults(misfit.offenses, lifts, toy, misfit.radius)
   }
 
+  // The offenses are those of the largest cam that has room, or of the smallest if none has.
+  claim if fails :no_fit(misfit) { is_last_to_try(lifts, toy, misfit.radius) }
+
   // Each offense says where it is, how steep it is, and all that's wrong there.
   claim if fails :no_fit(misfit) {
     every offense in misfit.offenses {
@@ -211,6 +214,18 @@ spec fn roller_is_clear(profile: Profile, sample: Int, distance: F64) -> Bool {
   }
 }
 
+spec fn is_last_to_try(lifts: [F64], toy: Toy, radius: Int) -> Bool {
+  (radius == toy.min_radius or (radius > toy.min_radius and has_room(lifts, toy, radius)))
+    and every larger: Int { larger <= radius or not has_room(lifts, toy, larger) }
+}
+
+// On a cam of this radius, every lift is inside the box.
+spec fn has_room(lifts: [F64], toy: Toy, radius: Int) -> Bool {
+  lowest = lifts.min() else return false
+  radius <= toy.box_width / 2
+    and every lift in lifts { F64(radius) + (lift - lowest) <= F64(toy.box_width) / 2.0 }
+}
+
 // The offenses name each sample that doesn't work, once and in order, and no other.
 spec fn lists_faults(offenses: [Offense], lifts: [F64], toy: Toy, radius: Int) -> Bool {
   lifts.size >= 3
@@ -258,9 +273,11 @@ fn choose_radius(lifts: [F64], toy: Toy) -> (Int, Bool) {
   claim result.0 >= toy.min_radius and result.1 == works(lifts, toy, result.0)
   claim every smaller in toy.min_radius..result.0 { not works(lifts, toy, smaller) }
   claim result.1 or every larger: Int { larger <= result.0 or not works(lifts, toy, larger) }
+  claim result.1 or is_last_to_try(lifts, toy, result.0)
 
   var radius = toy.min_radius
   while not passes(lifts, toy, radius) {
+    invariant radius == toy.min_radius or has_room(lifts, toy, radius)
     decreases toy.box_width / 2 - radius
 
     if not can_grow(lifts, toy, radius) { return (radius, false) }
@@ -274,14 +291,20 @@ fn choose_radius(lifts: [F64], toy: Toy) -> (Int, Bool) {
 fn can_grow(lifts: [F64], toy: Toy, radius: Int) -> Bool {
   require lifts.size >= min_samples
 
-  claim if result { radius < toy.box_width / 2 }
+  claim if result {
+    radius < toy.box_width / 2 and has_room(lifts, toy, radius + 1)
+  }
+
+  claim result or every larger: Int { larger <= radius or not has_room(lifts, toy, larger) }
   claim result or every larger: Int { larger <= radius or not works(lifts, toy, larger) }
 
   if radius >= toy.box_width / 2 { return false }
   grown = Profile.new(lifts, radius + 1, toy.roller_radius)
   for sample in 0..lifts.size {
     if not grown.has_headroom(sample, toy.box_width) {
-      prove every larger: Int { larger <= radius or not works(lifts, toy, larger) } by {
+      prove every larger: Int {
+        larger <= radius or not (has_room(lifts, toy, larger) or works(lifts, toy, larger))
+      } by {
         no_larger_cam_works(lifts, toy, sample, radius + 1, larger)
       }
 
@@ -296,7 +319,7 @@ proof fn no_larger_cam_works(lifts: [F64], toy: Toy, sample: Int, radius: Int, l
   require lifts.size >= min_samples, 0 <= sample < lifts.size
   require not Profile.new(lifts, radius, toy.roller_radius).has_headroom(sample, toy.box_width)
 
-  claim larger < radius or not works(lifts, toy, larger)
+  claim larger < radius or not (has_room(lifts, toy, larger) or works(lifts, toy, larger))
 
   headroom_only_shrinks(lifts, toy.roller_radius, sample, toy.box_width, radius, larger)
 }
