@@ -3,7 +3,7 @@
 
 import math { pi, tau }
 import random
-import ../cam { Toy, cut }
+import ../cam { Misfit, Toy, cut }
 import ../point { Point }
 
 // Rounding may move a measurement by this much, in millimeters or degrees.
@@ -88,10 +88,10 @@ fn gap(center: Point, outline: [Point]) -> F64 {
 
 // Returns the outline as it stands when the way from the axle to `center` points straight up.
 fn upright(outline: [Point], center: Point) -> List<Point> {
-  turn = pi / 2.0 - direction(center, axle)
-  outline.map(point => {
-    (reach, bearing) = (distance(axle, point), direction(point, axle) + turn)
-    Point { x: reach * bearing.cos(), y: reach * bearing.sin() }
+  height = distance(axle, center)
+  outline.map(point => Point {
+    x: turning(axle, point, center) / height,
+    y: (point.x * center.x + point.y * center.y) / height,
   })
 }
 
@@ -155,56 +155,131 @@ fn expect_working_cam(lifts: [F64], toy: Toy, radius: Int, outline: [Point]) {
   }
 }
 
-// A plain version of the rules in README.md. Returns the most by which a cam breaks any of them,
-// which is negative if it passes with room to spare.
-fn excess(lifts: [F64], toy: Toy, radius: Int) -> F64 {
-  (count, roller, wall) = (lifts.size, toy.roller_radius, F64(toy.box_width) / 2.0)
+// What a plain version of the rules in README.md finds at one sample.
+data Reading {
+  center: Point,
+  touch: Point,
+  slope: F64,
+
+  // The roller's radius over that of its path, which is negative in a hollow.
+  sharpness: F64,
+
+  // How much room the cam needs here, from the axle.
+  reach: F64,
+}
+
+fn take_readings(lifts: [F64], toy: Toy, radius: Int) -> List<Reading> {
+  (count, roller) = (lifts.size, toy.roller_radius)
   centers = wanted_centers(lifts, toy, radius)
-  var outline = List<Point>(), excesses = List<F64>()
-  for i, here in centers {
-    (before, after) = (centers[(i + count - 1) % count], centers[(i + 1) % count])
+  List.filled_by(count, i => {
+    (before, here, after) = (centers[(i + count - 1) % count], centers[i], centers[(i + 1) % count])
+    height = distance(axle, here)
 
     // A tangent makes the same angle with a chord as the chord subtends at a third point.
     tangent = direction(here, before) + direction(after, here) - direction(after, before)
     touch = Point { x: here.x + roller * tangent.sin(), y: here.y - roller * tangent.cos() }
-    outline.push(touch)
-
+    climb = max((distance(axle, before) - height).abs(), (distance(axle, after) - height).abs())
     sides = distance(before, here) * distance(here, after) * distance(before, after)
-    excesses.push(-2.0 * turning(before, here, after) / sides * roller - 1.0)
-    excesses.push(lean(here, touch) - toy.slope_limit)
-    for neighbor in [before, after] {
-      climb = (distance(axle, neighbor) - distance(axle, here)).abs()
-      run = distance(axle, here) * tau / F64(count)
-      excesses.push(climb.atan2(run).to_degrees() - toy.slope_limit)
+    Reading {
+      center: here,
+      touch,
+      slope: max(lean(here, touch), climb.atan2(height * tau / F64(count)).to_degrees()),
+      sharpness: -2.0 * turning(before, here, after) / sides * roller,
+      reach: max(distance(axle, touch), height - roller),
     }
+  })
+}
 
-    excesses.push(max(distance(axle, touch), distance(axle, here) - roller) - wall)
+fn outline_of(readings: [Reading]) -> List<Point> {
+  List.filled_by(readings.size + 1, i => readings[i % readings.size].touch)
+}
+
+// An excess is how far a rule is broken, which is negative if it's kept with room to spare.
+
+fn Reading.slope_excess(self, toy: Toy) -> F64 { @slope - toy.slope_limit }
+
+fn Reading.box_excess(self, toy: Toy) -> F64 { @reach - F64(toy.box_width) / 2.0 }
+
+// Too sharp a peak, or an outline that doubles back on either side of the sample.
+fn bend_excess(readings: [Reading], i: Size) -> F64 {
+  count = readings.size
+  (before, here, after) =
+    (readings[(i + count - 1) % count], readings[i], readings[(i + 1) % count])
+  backward = max(turning(axle, before.touch, here.touch), turning(axle, here.touch, after.touch))
+  max(here.sharpness - 1.0, backward)
+}
+
+// Wood that pokes too far into the roller, or lies over its center.
+fn Reading.wood_excess(self, outline: [Point], toy: Toy) -> F64 {
+  max(
+    toy.roller_radius - toy.tolerance - gap(@center, outline),
+    resting_height(upright(outline, @center), 0.0) - distance(axle, @center),
+  )
+}
+
+// Returns true if the cam breaks any rule by more than `margin`.
+fn breaks_a_rule(lifts: [F64], toy: Toy, radius: Int, margin: F64) -> Bool {
+  readings = take_readings(lifts, toy, radius)
+  for i, reading in readings {
+    excesses = [reading.slope_excess(toy), reading.box_excess(toy), bend_excess(readings, i)]
+    if excesses.any(excess => not excess <= margin) { return true }
   }
 
-  outline.push(outline[0])
-  for i in 0..count { excesses.push(turning(axle, outline[i], outline[i + 1])) }
-  if excesses.all(each_excess => each_excess <= slack) {
-    for center in centers {
-      excesses.push(roller - toy.tolerance - gap(center, outline))
-      excesses.push(resting_height(upright(outline, center), 0.0) - distance(axle, center))
-    }
+  outline = outline_of(readings)
+  readings.any(reading => not reading.wood_excess(outline, toy) <= margin)
+}
+
+// Within the slack, rounding may decide a reason either way.
+fn agrees(is_reported: Bool, excess: F64) -> Bool {
+  if is_reported { excess > -slack } else { excess <= slack }
+}
+
+fn expect_true_misfit(lifts: [F64], toy: Toy, misfit: Misfit) {
+  rise = (lifts.max() else never) - (lifts.min() else never)
+  var largest = toy.min_radius
+  while F64(largest + 1) + rise <= F64(toy.box_width) / 2.0 { largest += 1 }
+  expect misfit.radius == largest and not misfit.offenses.is_empty()
+
+  readings = take_readings(lifts, toy, largest)
+  outline = outline_of(readings)
+  for i, reading in readings {
+    offense = misfit.offenses.first_where(listed => listed.sample == i)
+    undercut_excess = max(bend_excess(readings, i), reading.wood_excess(outline, toy))
+    expect agrees(offense?.jams else false, reading.slope_excess(toy))
+    expect agrees(offense?.is_undercut else false, undercut_excess)
+    expect agrees(offense?.hits_box else false, reading.box_excess(toy))
   }
 
-  excesses.max() else never
+  for offense in misfit.offenses {
+    reading = readings[offense.sample]
+    expect offense.slope.is_near(reading.slope, slack)
+    expect offense.angle.is_near(
+      (90.0 - direction(reading.center, axle).to_degrees()).floor_mod(360.0),
+      slack,
+    )
+  }
 }
 
 // Returns true if a cam was cut.
 fn check_cut(lifts: [F64], toy: Toy) -> Bool {
   var outline = List.filled(lifts.size + 1, axle)
   radius = cut(lifts, toy, edit outline) catch :no_fit(misfit) {
-    expect not misfit.offenses.is_empty() and outline.all(point => point == axle)
-    for any_radius in 1..=toy.box_width / 2 { expect excess(lifts, toy, any_radius) > -slack }
+    expect outline.all(point => point == axle)
+    expect_true_misfit(lifts, toy, misfit)
+    for any_radius in toy.min_radius..=toy.box_width / 2 {
+      expect breaks_a_rule(lifts, toy, any_radius, -slack)
+    }
+
     return false
   }
 
   expect_working_cam(lifts, toy, radius, outline)
-  expect excess(lifts, toy, radius) <= slack
-  for smaller in 1..radius { expect excess(lifts, toy, smaller) > -slack }
+  expect radius >= toy.min_radius and not breaks_a_rule(lifts, toy, radius, slack)
+  for smaller in toy.min_radius..radius { expect breaks_a_rule(lifts, toy, smaller, -slack) }
+  for i, point in outline_of(take_readings(lifts, toy, radius)) {
+    expect distance(point, outline[i]) <= slack
+  }
+
   true
 }
 
