@@ -10,44 +10,71 @@ import ../point { Point }
 const slack = 1e-7
 
 type Easing = sudden | straight | smooth
-type Height = Int where 0 <= it <= 30
+type Height = Int where -30 <= it <= 30
 type Poses = List<Height> where 1 <= it.size <= 8
 type SampleCount = Int where 3 <= it <= 60
 type RollerSize = Int where 1 <= it <= 15
-type SlopeLimit = Int where 15 <= it <= 85
-type BoxWidth = Int where 20 <= it <= 240
+type SlopeLimit = Int where 1 <= it <= 89
+type MinRadius = Int where 1 <= it <= 40
+type BoxWidth = Int where 1 <= it <= 240
 
-// The bird moves through `poses` in one turn.
+// A toy in whole numbers, so that measurements often tie with their limits.
 data Order {
   poses: Poses,
   easing: Easing,
   samples: SampleCount,
   roller: RollerSize,
   slope_limit: SlopeLimit,
+  min_radius: MinRadius,
   box_width: BoxWidth,
 }
 
-fn Order.lifts(self) -> List<F64> {
-  List.filled_by(@samples, sample => {
-    pose = sample * @poses.size / @samples
-    elapsed = F64(sample * @poses.size % @samples) / F64(@samples)
-    moved = match @easing {
+// The bird moves through `poses` in one turn.
+fn motion(poses: [F64], easing: Easing, samples: Size) -> List<F64> {
+  List.filled_by(samples, sample => {
+    pose = sample * poses.size / samples
+    elapsed = F64(sample * poses.size % samples) / F64(samples)
+    moved = match easing {
       :sudden => 0.0
       :straight => elapsed
       :smooth => (1.0 - (pi * elapsed).cos()) / 2.0
     }
 
-    F64(@poses[pose]) + moved * F64(@poses[(pose + 1) % @poses.size] - @poses[pose])
+    poses[pose] + moved * (poses[(pose + 1) % poses.size] - poses[pose])
   })
 }
+
+fn Order.lifts(self) -> List<F64> { motion(@poses.map(pose => F64(pose)), @easing, @samples) }
 
 fn Order.toy(self) -> Toy {
   Toy {
     roller_radius: F64(@roller),
     slope_limit: F64(@slope_limit),
     tolerance: 0.2,
-    min_radius: 1,
+    min_radius: @min_radius,
     box_width: @box_width,
+  }
+}
+
+fn between(edit rng: random.Rng, low: F64, high: F64) -> F64 { low + rng.float() * (high - low) }
+
+// Lifts that aren't round numbers, and may be far above or below zero.
+fn any_lifts(edit rng: random.Rng, easing: Easing, samples: Size) -> List<F64> {
+  (lowest, rise) = (between(edit rng, -100.0, 100.0), between(edit rng, 0.0, 30.0))
+  poses = List.filled_by(2 + rng.below(7), _ => between(edit rng, lowest, lowest + rise))
+  motion(poses, easing, samples)
+}
+
+// Half of these have a tolerance that's under a twentieth of the roller's radius.
+fn any_toy(edit rng: random.Rng) -> Toy {
+  roller_radius = between(edit rng, 0.5, 15.0)
+  Toy {
+    roller_radius,
+    slope_limit: between(edit rng, 10.0, 89.0),
+    tolerance: roller_radius
+      * between(edit rng, 0.001, if rng.below(2) == 0 { 0.05 } else { 0.999 }),
+    min_radius: 1 + rng.below(20),
+    box_width: 20 + rng.below(180),
   }
 }
 
@@ -296,6 +323,7 @@ test "so it is for jagged motions with steep slopes, where far parts get in the 
       samples: 8 + 4 * rng.below(5),
       roller: 8 + rng.below(8),
       slope_limit: 80,
+      min_radius: 1,
       box_width: 160,
     }
 
@@ -312,4 +340,42 @@ test "a cam grows until the roller's center is out of the wood" {
   notched = List.filled_by(24, i => if i == 6 { 0.0 } else if i == 7 { 5.0 } else { 20.0 })
   toy = Toy { roller_radius: 3.0, slope_limit: 85.0, tolerance: 2.5, min_radius: 1, box_width: 200 }
   expect check_cut(notched, toy)
+}
+
+test "so it is for any roller, tolerance and first radius" (
+  seed: u64,
+  easing: Easing,
+  samples: SampleCount,
+) {
+  var rng = random.new(seed)
+  _ = check_cut(any_lifts(edit rng, easing, samples), any_toy(edit rng))
+}
+
+test "so it is with the 360 samples that README.md recommends" {
+  var rng = random.new(2), accepted = 0
+  for round in 0..45 {
+    lifts = any_lifts(edit rng, Easing.all[round % 3], 360)
+    if check_cut(lifts, any_toy(edit rng)) { accepted += 1 }
+  }
+
+  expect 10 <= accepted <= 35
+}
+
+test "so it is for noise with a loose tolerance, where wood can cover the roller's center" {
+  var rng = random.new(3), accepted = 0
+  for _ in 0..150 {
+    lifts = List.filled_by(20 + rng.below(20), _ => between(edit rng, 0.0, 40.0))
+    toy = any_toy(edit rng)
+    roller_radius = between(edit rng, 0.5, 3.0)
+    if check_cut(lifts, Toy {
+      ..toy,
+      roller_radius,
+      slope_limit: 89.0,
+      tolerance: 0.95 * roller_radius,
+    }) {
+      accepted += 1
+    }
+  }
+
+  expect 10 <= accepted <= 140
 }
