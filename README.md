@@ -51,7 +51,7 @@ int main(void) {
 
 The axle is at (0, 0), and y runs up. The outline runs clockwise from the top, so the cam turns counterclockwise under a roller that slides straight up and down above the axle. The radius is the cam's at the lowest lift. Only the differences between lifts matter, so they may be negative.
 
-The cam is checked at the samples, so use plenty. 360 is a good number. Pass the lifts unrounded, since rounding makes small bumps, and the cam grows until the roller can follow those too.
+The cam is only checked at the samples, so use plenty. 360 is a good number. Pass the lifts unrounded, since rounding makes small bumps, and the cam grows until the roller can follow those too.
 
 A call takes about 2 ms for 360 samples, 0.1 s for 3,600 and 9 s for 36,000, since each roller position is compared with the whole outline. Each radius is tried in turn, so give the box's real width, which ends a hopeless search.
 
@@ -61,8 +61,13 @@ A size passes if every sample is free of these. An offense says which of them it
 | Offense | Meaning |
 |-|-|
 | `jams` | The slope, or pressure angle, is over the limit. It's the steepest of the slope where the roller touches and the climbs to the two neighboring samples. |
-| `is_undercut` | The roller's path goes over a peak at least as sharp as the roller, or the outline doubles back as seen from the axle, or the outline, joined by straight lines, pokes into the roller by more than the tolerance. |
+| `is_undercut` | The roller's path goes over a peak at least as sharp as the roller, or the outline doubles back as seen from the axle, or the outline, joined by straight lines, pokes into the roller by more than the tolerance or passes over its center. |
 | `hits_box` | The outline's point, or the bottom of the roller, is more than half the box's width from the axle. |
+
+## Where the promises stop
+- **Nothing is promised between samples.** There the roller rides on straight lines, and can stray from the motion and climb more steeply than the limit. With the 360 samples above, it stays within 0.003 mm and reaches 29.7 degrees. With 24 samples of the same motion, it strays by 0.62 mm and reaches 34 degrees, though the limit is 30. With three, a still bird gets a triangle, which reaches 52 degrees at a radius of 30 mm.
+- **The tolerance isn't a limit on the lift's error.** It's measured toward the roller's center, so wood that pokes in from the side lifts the roller by more. A sudden step of 16 mm in 24 samples, with a slope limit of 60 and a tolerance of 0.2, leaves it 0.24 mm too high, and steeper wood can do worse. At a sample the roller never rests too low, and a roller that's smaller by the tolerance never rests too high.
+- **The box only has to hold the outline.** No room is left for play, and a point at the wall may be over it by a float's rounding.
 
 ## What's proved
 These hold for every input. Slopes, bends and distances here are as the library works them out, in floating point.

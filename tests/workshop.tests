@@ -379,3 +379,76 @@ test "so it is for noise with a loose tolerance, where wood can cover the roller
 
   expect 10 <= accepted <= 140
 }
+
+// The rules only speak of the samples. The tests below turn a cam under the roller a tenth of a
+// degree at a time, and measure the figures in README.md's "Where the promises stop".
+
+const ride_steps = 3600
+
+const bird = Toy {
+  roller_radius: 5.0,
+  slope_limit: 30.0,
+  tolerance: 0.2,
+  min_radius: 8,
+  box_width: 200,
+}
+
+// How high the roller's center rests at each step, on a cam of this radius.
+data Ride { radius: Int, heights: List<F64> }
+
+fn ride(lifts: [F64], toy: Toy) -> Ride {
+  var outline = List.filled(lifts.size + 1, axle)
+  radius = cut(lifts, toy, edit outline)
+  heights = List.filled_by(ride_steps, step => {
+    turn = tau * F64(step) / F64(ride_steps)
+    resting_height(upright(outline, Point { x: turn.sin(), y: turn.cos() }), toy.roller_radius)
+  })
+
+  Ride { radius, heights }
+}
+
+// Returns the farthest that the roller gets from `wanted`, whose lifts are evenly spaced from 0 up.
+fn Ride.lift_error(self, wanted: [F64], toy: Toy) -> F64 {
+  var error = 0.0
+  for i, lift in wanted {
+    height = @heights[i * ride_steps / wanted.size]
+    error = max(error, (height - toy.roller_radius - F64(@radius) - lift).abs())
+  }
+
+  error
+}
+
+fn Ride.steepest_slope(self) -> F64 {
+  var slope = 0.0
+  for step, here in @heights {
+    next = @heights[(step + 1) % ride_steps]
+    run = (here + next) / 2.0 * tau / F64(ride_steps)
+    slope = max(slope, (next - here).abs().atan2(run).to_degrees())
+  }
+
+  slope
+}
+
+fn two_nods(samples: Size) -> List<F64> { motion([0.0, 20.0, 0.0, 20.0], :smooth, samples) }
+
+test "with 360 samples, a smooth motion is followed between them too" {
+  turned = ride(two_nods(360), bird)
+  expect turned.lift_error(two_nods(ride_steps), bird) < 0.003
+  expect turned.steepest_slope().is_near(29.7, 0.05)
+}
+
+test "with 24 samples, the roller strays between them and climbs more steeply than the limit" {
+  turned = ride(two_nods(24), bird)
+  expect turned.lift_error(two_nods(ride_steps), bird).is_near(0.62, 0.005)
+  expect turned.steepest_slope().is_near(34.1, 0.05)
+}
+
+test "with 3 samples, even a still bird gets a steep triangle" {
+  turned = ride([0.0, 0.0, 0.0], Toy { ..bird, min_radius: 30 })
+  expect turned.steepest_slope().is_near(52.4, 0.1)
+}
+
+test "wood that pokes into the roller's side lifts it by more than the tolerance" {
+  (lifts, toy) = (motion([0.0, 16.0, 16.0, 16.0], :sudden, 24), Toy { ..bird, slope_limit: 60.0 })
+  expect ride(lifts, toy).lift_error(lifts, toy).is_near(0.24, 0.005)
+}
