@@ -1,7 +1,8 @@
 #!/bin/sh
 set -eu
 
-# Builds the library for C, and runs its C tests and the demo. It runs in the package's folder.
+# Builds the library for C, and runs its C tests, the demo and README.md's example. It runs in the
+# package's folder.
 stet build --lib c cam.stet -o dist/c
 for program in test_cam bird; do
   cc -O2 -Wall -Wextra -Werror -Idist/c "hosts/c/$program.c" dist/c/libcam.a -pthread -lm -o "dist/$program"
@@ -13,8 +14,23 @@ dist/bird 100 > dist/cam.svg
 grep -q 'Radius 14 mm' dist/cam.svg  # By the textbook's formula, the bow needs 13.24.
 test "$(grep -c '^[-0-9.]*,[-0-9.]*$' dist/cam.svg)" -eq 361
 
+# The drawing is at true size and isn't mirrored. The peck's tip is 20 mm out, at 245 degrees.
+grep -q "width='76mm' height='76mm' viewBox='-38 -38 76 76'" dist/cam.svg
+grep -qx -e '-18.126,8.452' dist/cam.svg
+
 status=0
 dist/bird 55 > dist/none.svg 2> dist/offenses.txt || status=$?
 test "$status" -eq 1
 test ! -s dist/none.svg
 grep -q 'degrees: jams' dist/offenses.txt
+
+# An angle is printed with its own reasons.
+dist/bird 40 2> dist/offenses.txt || test $? -eq 1
+grep -qx 'No cam fits. With a radius of 8 mm:' dist/offenses.txt
+grep -qx '  at 18 degrees: jams (slope 30.4)' dist/offenses.txt
+grep -qx '  at 90 degrees: hits the box' dist/offenses.txt
+
+# README.md's example is what callers copy.
+sed -n '/^```c$/,/^```$/p' README.md | sed '/^```/d' > dist/example.c
+cc -Wall -Wextra -Werror -Idist/c dist/example.c dist/c/libcam.a -pthread -lm -o dist/example
+test "$(dist/example)" = 'Radius 22 mm'

@@ -62,6 +62,22 @@ static void test_no_fit(void) {
   cam_drop_Problem(&result.failed);
 }
 
+// A snail cam, whose drop has all three reasons between its two sides.
+static void test_reasons(void) {
+  for (size_t i = 0; i < 36; i++) lifts[i] = (i + 27) % 36 / 3.5;
+  cam_Toy toy = bird;
+  toy.box_width = 80;
+  cam_IntOrProblem result = cut(36, toy, 37);
+  EXPECT(result.kind == cam_IntOrProblem_failed && result.failed.kind == cam_Problem_no_fit);
+
+  cam_Misfit misfit = result.failed.no_fit;
+  EXPECT(misfit.radius == 30 && misfit.offenses.size == 2);
+  cam_Offense lip = misfit.offenses.data[0], foot = misfit.offenses.data[1];
+  EXPECT(lip.sample == 8 && lip.angle == 80 && lip.jams && !lip.is_undercut && lip.hits_box);
+  EXPECT(foot.sample == 9 && foot.angle == 90 && foot.jams && foot.is_undercut && !foot.hits_box);
+  cam_drop_Problem(&result.failed);
+}
+
 static bool is_refused(cam_IntOrProblem result, int mistake) {
   return result.kind == cam_IntOrProblem_failed && result.failed.kind == cam_Problem_bad_input &&
          result.failed.bad_input.kind == mistake && is_untouched_from(0);
@@ -82,5 +98,6 @@ int main(void) {
   test_accepted(360);
   test_accepted(MAX_SAMPLES);
   test_no_fit();
+  test_reasons();
   test_bad_input();
 }
