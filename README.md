@@ -70,16 +70,20 @@ A size passes if every sample is free of these. An offense says which of them it
 - **The box only has to hold the outline.** No room is left for play, and a point at the wall may be over it by a float's rounding.
 
 ## What's proved
-These hold for every input. Slopes, bends and distances here are as the library works them out, in floating point.
+These hold for every input. Slopes, bends and distances here are as the library works them out, in floating point. The claims use the same formulas as the code, so a wrong formula would leave them all true.
 
 - An accepted outline is closed, and each point is clockwise of the one before. The rest of the array is untouched.
 - An accepted cam is within the slope limit at every sample, passes the other checks above, and has room in the box for its highest lift.
 - Its radius is the smallest whole number of millimeters, from `min_radius` up, that passes.
-- "No fit" is only reported if no such radius passes. It lists exactly the angles that fail at the radius that it names, in order, and there's at least one.
-- Arguments are refused exactly when they're out of range, and no failure touches the array.
+- "No fit" is only reported if no such radius passes. It names the largest one that has room for the highest lift, or `min_radius` if none has.
+- It lists exactly the angles that fail at that radius, in order, and there's at least one. Each gives its slope, at least one reason, and just those reasons that apply.
+- Arguments are refused exactly when they're out of range, and the first bad one is named, in the order that NOTES.md gives. No failure touches the array.
 - A call ends, and doesn't panic. It can still stop the program if memory runs out, or if `outline` overlaps another argument.
 
 ## What's only tested
-- That the formulas describe real wood: the roller touches the outline at the wanted lift, the slopes, bends and distances are right, and the outline never crosses itself. They're compared with textbook cams in profile.tests, and with separate measurements of generated cams in tests/workshop.tests.
-- Which radius a "no fit" names, the slope and reasons in each offense, and which argument a refusal names.
-- The C interface and the demo, which test/hosts.sh builds and runs.
+- That the formulas describe real wood. profile.tests compares them with textbook cams. tests/workshop.tests cuts cams for generated toys, with 3 to 60 samples and with 360, rollers of 0.5 to 15 mm and boxes of up to 240 mm, and uses none of the library's geometry to check that:
+  - a roller that's lowered onto the outline rests at each sample's lift, as nearly as is said above;
+  - the outline keeps the slope limit at the samples, stays in the box and never crosses itself;
+  - a plain version finds the same radius and outline, or the same offenses, slopes and reasons.
+- The figures in "Where the promises stop", which are measured on those examples alone.
+- The C interface, the demo and the example above, which test/hosts.sh builds and runs.
