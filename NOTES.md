@@ -8,7 +8,7 @@ SPEC.md is a brief, so these were decided without the owner.
 - **Does the slope limit apply to a fall?** It does, since the brief says "at every sample", and a child may turn the crank backward. So a snail cam, with its sudden drop, is refused.
 - **What is the box?** It's one inside width, with the axle in the middle, and the cam has to turn all the way round in it. The roller may stand above it.
 - **What does the cam grow from?** The caller gives the smallest radius that leaves wood around the axle, or 1 for the smallest that works.
-- **How true must the outline be?** Straight lines between its points cut across a hollow, where the roller should sit. So the caller gives a tolerance, and the cam grows until it meets that. It limits how deep the wood pokes into the roller, which is less than how far that lifts it.
+- **How true must the outline be?** Straight lines between its points cut across a hollow, where the roller should sit. So the caller gives a tolerance, and the cam grows until it meets that. It limits how deep the wood pokes into the roller, and that can lift the roller by more.
 - **Do the limits hold between samples?** They don't, since the brief says "at every sample". A coarse motion can be accepted and still jam in between.
 
 ## Rules that must always hold
