@@ -100,18 +100,20 @@ fn crosses_itself(outline: [Point]) -> Bool {
   false
 }
 
-fn gap(center: Point, outline: [Point]) -> F64 {
-  var nearest = F64.infinity()
+fn nearest_wood(center: Point, outline: [Point]) -> Point {
+  var nearest = outline[0]
   for i in 1..outline.size {
     (a, b) = (outline[i - 1], outline[i])
     along = (center.x - a.x) * (b.x - a.x) + (center.y - a.y) * (b.y - a.y)
     share = (along / distance(a, b).powi(2)).clamp(0.0, 1.0)
     foot = Point { x: a.x + share * (b.x - a.x), y: a.y + share * (b.y - a.y) }
-    nearest = min(nearest, distance(center, foot))
+    if distance(center, foot) < distance(center, nearest) { nearest = foot }
   }
 
   nearest
 }
+
+fn gap(center: Point, outline: [Point]) -> F64 { distance(center, nearest_wood(center, outline)) }
 
 // Returns the outline as it stands when the way from the axle to `center` points straight up.
 fn upright(outline: [Point], center: Point) -> List<Point> {
@@ -160,6 +162,12 @@ fn wanted_centers(lifts: [F64], toy: Toy, radius: Int) -> List<Point> {
 fn lean(center: Point, touch: Point) -> F64 {
   (x, y) = (center.x - touch.x, center.y - touch.y)
   (x * center.y - y * center.x).abs().atan2(x * center.x + y * center.y).to_degrees()
+}
+
+// Lowers a roller onto an outline, and returns the lean of the push from the wood that stops it.
+fn resting_lean(outline: [Point], roller: F64) -> F64 {
+  center = Point { x: 0.0, y: resting_height(outline, roller) }
+  lean(center, nearest_wood(center, outline))
 }
 
 const axle = Point { x: 0.0, y: 0.0 }
@@ -340,6 +348,18 @@ test "a cam grows until the roller's center is out of the wood" {
   notched = List.filled_by(24, i => if i == 6 { 0.0 } else if i == 7 { 5.0 } else { 20.0 })
   toy = Toy { roller_radius: 3.0, slope_limit: 85.0, tolerance: 2.5, min_radius: 1, box_width: 200 }
   expect check_cut(notched, toy)
+}
+
+// At a radius of 12, the motion's slope is under 30 degrees everywhere. But at 105 degrees the
+// roller lands on a straight line of the outline, which leans by 34.
+test "a cam grows until the line that the roller rests on doesn't jam" {
+  lifts = motion([0.0, 1.0, 9.0, 0.0, 1.0, 8.0, 8.0, 6.0], :straight, 24)
+  toy = Toy { ..bird, roller_radius: 8.0 }
+  var outline = List.filled(25, axle)
+  radius = cut(lifts, toy, edit outline)
+  for center in wanted_centers(lifts, toy, radius) {
+    expect resting_lean(upright(outline, center), 8.0) <= 30.0
+  }
 }
 
 test "so it is for any roller, tolerance and first radius" (
