@@ -187,6 +187,9 @@ fn expect_working_cam(lifts: [F64], toy: Toy, radius: Int, outline: [Point]) {
     (wood, wanted) = (upright(outline, center), distance(axle, center))
     expect resting_height(wood, toy.roller_radius) >= wanted - slack
     expect resting_height(wood, toy.roller_radius - toy.tolerance) <= wanted + slack
+
+    // Whatever wood it comes to rest on, the push doesn't jam it.
+    expect resting_lean(wood, toy.roller_radius) <= toy.slope_limit + slack
   }
 }
 
@@ -395,6 +398,24 @@ test "so it is for noise with a loose tolerance, where wood can cover the roller
     }) {
       accepted += 1
     }
+  }
+
+  expect 10 <= accepted <= 140
+}
+
+test "so it is for corners with gentle slopes, where the roller rests beside its own point" {
+  var rng = random.new(4), accepted = 0
+  for _ in 0..150 {
+    poses = List.filled_by(8, _ => between(edit rng, 0.0, 10.0))
+    toy = Toy {
+      roller_radius: between(edit rng, 5.0, 15.0),
+      slope_limit: between(edit rng, 15.0, 30.0),
+      tolerance: between(edit rng, 0.2, 1.0),
+      min_radius: 1,
+      box_width: 70,
+    }
+
+    if check_cut(motion(poses, :straight, 12 + rng.below(37)), toy) { accepted += 1 }
   }
 
   expect 10 <= accepted <= 140
