@@ -12,7 +12,7 @@ SPEC.md is a brief, so these were decided without the owner.
 - **Do the limits hold between samples?** They don't, since the brief says "at every sample". A coarse motion can be accepted and still jam in between.
 
 ## Rules that must always hold
-1. **No jams.** An accepted cam is within the slope limit at every sample, rising or falling.
+1. **No jams.** An accepted cam is within the slope limit at every sample, rising or falling, on whatever wood the roller rests.
 2. **The bird moves as I drew it.** On an accepted cam, the roller sits at the wanted lift at every sample. No bend is too sharp for it, and no wood is in its way by more than my tolerance.
 3. **I can saw along the line.** An accepted outline ends where it began, and never crosses itself.
 4. **It turns in my box.** No point of an accepted outline is farther from the axle than the box's wall.

@@ -60,7 +60,7 @@ A size passes if every sample is free of these. An offense says which of them it
 
 | Offense | Meaning |
 |-|-|
-| `jams` | The slope, or pressure angle, is over the limit. It's the steepest of the slope where the roller touches and the climbs to the two neighboring samples. |
+| `jams` | The slope, or pressure angle, is over the limit. It's the steepest of the slope at the outline's point, the climbs to the two neighboring samples, and the slope of the wood that the roller rests on when the points are joined by straight lines. |
 | `is_undercut` | The roller's path goes over a peak at least as sharp as the roller, or the outline doubles back as seen from the axle, or the outline, joined by straight lines, pokes into the roller by more than the tolerance or passes over its center. |
 | `hits_box` | The outline's point, or the bottom of the roller, is more than half the box's width from the axle. |
 
@@ -83,7 +83,7 @@ These hold for every input. Slopes, bends and distances here are as the library 
 ## What's only tested
 - That the formulas describe real wood. profile.tests compares them with textbook cams. tests/workshop.tests cuts cams for generated toys, with 3 to 60 samples and with 360, rollers of 0.5 to 15 mm and boxes of up to 240 mm, and uses none of the library's geometry to check that:
   - a roller that's lowered onto the outline rests at each sample's lift, as nearly as is said above;
-  - the outline keeps the slope limit at the samples, stays in the box and never crosses itself;
+  - the outline keeps the slope limit at the samples, both at its points and where that roller rests, stays in the box and never crosses itself;
   - a plain version finds the same radius and outline, or the same offenses, slopes and reasons.
 - The figures in "Where the promises stop", which are measured on those examples alone.
 - The C interface, the demo and the example above, which test/hosts.sh builds and runs.

@@ -194,7 +194,7 @@ spec fn works(lifts: [F64], toy: Toy, radius: Int) -> Bool {
 
 spec fn works_at(profile: Profile, toy: Toy, sample: Int) -> Bool {
   0 <= sample < profile.lifts.size
-    and profile.slope(sample) <= toy.slope_limit
+    and profile.slope(profile.outline(), sample) <= toy.slope_limit
     and profile.bends_gently(sample)
     and profile.runs_onward(sample)
     and roller_is_clear(profile, sample, toy.roller_radius - toy.tolerance)
@@ -244,8 +244,9 @@ spec fn has_its_reasons(offense: Offense, profile: Profile, toy: Toy) -> Bool {
   can_follow = profile.bends_gently(sample)
     and profile.runs_onward(sample)
     and roller_is_clear(profile, sample, toy.roller_radius - toy.tolerance)
-  identical(offense.slope, profile.slope(sample))
-    and offense.jams != (profile.slope(sample) <= toy.slope_limit)
+  slope = profile.slope(profile.outline(), sample)
+  identical(offense.slope, slope)
+    and offense.jams != (slope <= toy.slope_limit)
     and offense.is_undercut != can_follow
     and offense.hits_box != profile.fits(sample, toy.box_width)
 }
@@ -333,7 +334,7 @@ fn passes(lifts: [F64], toy: Toy, radius: Int) -> Bool {
 
   // Most sizes fail here, which spares comparing each sample with the whole outline.
   for sample in 0..lifts.size {
-    if not (profile.slope(sample) <= toy.slope_limit and profile.bends_gently(sample)) {
+    if not (profile.path_slope(sample) <= toy.slope_limit and profile.bends_gently(sample)) {
       return false
     }
   }
@@ -390,7 +391,7 @@ fn offense_at(profile: Profile, outline: [Point], toy: Toy, sample: Size) -> Off
     has_its_reasons(offense, profile, toy)
   }
 
-  slope = profile.slope(sample)
+  slope = profile.slope(outline, sample)
   jams = not slope <= toy.slope_limit
   is_clear = clears_roller(profile, outline, sample, toy.roller_radius - toy.tolerance)
   is_undercut = not (profile.bends_gently(sample) and profile.runs_onward(sample) and is_clear)

@@ -11,6 +11,12 @@ pub fn Point.turned_clockwise(self, turn: F64) -> Point {
   Point { x: @x * cosine + @y * sine, y: @y * cosine - @x * sine }
 }
 
+// Returns the point after the drawing has been turned to put `top` straight above the axle. `top`
+// has a length of 1.
+pub fn Point.with_top(self, top: Point) -> Point {
+  Point { x: @x * top.y - @y * top.x, y: @x * top.x + @y * top.y }
+}
+
 // Returns true if this is less than half a turn clockwise of `other`, as seen from the axle.
 pub fn Point.is_clockwise_of(self, other: Point) -> Bool { @x * other.y > @y * other.x }
 

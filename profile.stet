@@ -4,6 +4,7 @@
 // path, and the outline lies one roller's radius inside that path.
 
 import math { tau }
+import ./landing { Landing, land_on_corner, land_on_line }
 import ./point { Point }
 
 // It takes three samples to go around the axle.
@@ -59,8 +60,17 @@ pub fn Profile.runs_onward(self, sample: Size) -> Bool {
 // The functions below see the cam as it stands when their sample is under the roller.
 
 // Returns the slope in degrees, which is how far the cam's push leans from the way that the roller
-// slides. Engineers call it the pressure angle.
-pub fn Profile.slope(self, sample: Size) -> F64 {
+// slides. Engineers call it the pressure angle. It's the steeper of the path's and that of the wood
+// which the roller rests on.
+pub fn Profile.slope(self, outline: [Point], sample: Size) -> F64 {
+  require sample < @lifts.size
+
+  (on_path, at_rest) = (@path_slope(sample), @landing(outline, sample).slope())
+  if at_rest > on_path { at_rest } else { on_path }
+}
+
+// Returns the slope in degrees for a roller that keeps exactly to its path.
+pub fn Profile.path_slope(self, sample: Size) -> F64 {
   require sample < @lifts.size
 
   // The path is level at each tip of a zigzag, so the climb to each neighbor counts too.
@@ -137,6 +147,24 @@ fn Profile.roller_bottom(self, sample: Size) -> F64 {
   require sample < @lifts.size
 
   F64(@radius) + (@lifts[sample] - @lowest)
+}
+
+// Lowers the roller onto the outline. It's meant to stop on the sample's own point, but the
+// straight lines cut across hollows, so other wood may stop it first.
+fn Profile.landing(self, outline: [Point], sample: Size) -> Landing {
+  require sample < @lifts.size
+
+  top = Point { x: 0.0, y: 1.0 }.turned_clockwise(F64(sample) * @step())
+  var highest = Landing { height: @center_height(sample), tangent: @heading(sample) }
+  for next in 1..outline.size {
+    (start, end) = (outline[next - 1].with_top(top), outline[next].with_top(top))
+
+    // Landing on the sample's own point again would only add rounding.
+    if next - 1 != sample { highest.rise_to(land_on_corner(start, @roller_radius)) }
+    highest.rise_to(land_on_line(start, end, @roller_radius))
+  }
+
+  highest
 }
 
 // Returns where the roller touches the cam.

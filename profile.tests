@@ -33,19 +33,19 @@ test "the slope on an off-center disc is the lean of the line from its middle to
   profile = Profile.new(off_center_disc(3600, disc: 30.0, offset: 8.0, roller: 5.0), 22, 5.0)
   for sample in 0..3600 by 50 {
     lean = (8.0 * (F64(sample) / 10.0).to_radians().sin() / 35.0).asin().to_degrees()
-    expect profile.slope(sample).is_near(lean.abs(), 0.02)
+    expect profile.path_slope(sample).is_near(lean.abs(), 0.02)
   }
 }
 
 test "a zigzag is steep, though its tips are level" {
   profile = Profile.new(nods(360, 180, 1.0), 20, 5.0)
-  expect profile.slope(0).is_near(66.43, 0.01)  // This climbs 1 mm in 0.436 mm.
+  expect profile.path_slope(0).is_near(66.43, 0.01)  // This climbs 1 mm in 0.436 mm.
 }
 
 test "a step between the last sample and the first is steep on both sides" {
   profile = Profile.new(List.filled_by(360, i => F64(i) / 36.0), 20, 5.0)
-  expect profile.slope(359) > 80.0 and profile.slope(0) > 80.0
-  expect profile.slope(358) < 5.0 and profile.slope(1) < 5.0
+  expect profile.path_slope(359) > 80.0 and profile.path_slope(0) > 80.0
+  expect profile.path_slope(358) < 5.0 and profile.path_slope(1) < 5.0
 }
 
 // The path's radius of curvature at the top of these nods is h * h / (h + 180), where h is the

@@ -166,7 +166,9 @@ fn lean(center: Point, touch: Point) -> F64 {
 
 // Lowers a roller onto an outline, and returns the lean of the push from the wood that stops it.
 fn resting_lean(outline: [Point], roller: F64) -> F64 {
-  center = Point { x: 0.0, y: resting_height(outline, roller) }
+  // An outline that's refused may double back, and a line stops the roller whichever way it runs.
+  height = max(resting_height(outline, roller), resting_height(outline.reversed(), roller))
+  center = Point { x: 0.0, y: height }
   lean(center, nearest_wood(center, outline))
 }
 
@@ -197,7 +199,7 @@ fn expect_working_cam(lifts: [F64], toy: Toy, radius: Int, outline: [Point]) {
 data Reading {
   center: Point,
   touch: Point,
-  slope: F64,
+  path_slope: F64,
 
   // The roller's radius over that of its path, which is negative in a hollow.
   sharpness: F64,
@@ -221,7 +223,7 @@ fn take_readings(lifts: [F64], toy: Toy, radius: Int) -> List<Reading> {
     Reading {
       center: here,
       touch,
-      slope: max(lean(here, touch), climb.atan2(height * tau / F64(count)).to_degrees()),
+      path_slope: max(lean(here, touch), climb.atan2(height * tau / F64(count)).to_degrees()),
       sharpness: -2.0 * turning(before, here, after) / sides * roller,
       reach: max(distance(axle, touch), height - roller),
     }
@@ -232,9 +234,15 @@ fn outline_of(readings: [Reading]) -> List<Point> {
   List.filled_by(readings.size + 1, i => readings[i % readings.size].touch)
 }
 
+fn Reading.slope(self, outline: [Point], toy: Toy) -> F64 {
+  max(@path_slope, resting_lean(upright(outline, @center), toy.roller_radius))
+}
+
 // An excess is how far a rule is broken, which is negative if it's kept with room to spare.
 
-fn Reading.slope_excess(self, toy: Toy) -> F64 { @slope - toy.slope_limit }
+fn Reading.slope_excess(self, outline: [Point], toy: Toy) -> F64 {
+  @slope(outline, toy) - toy.slope_limit
+}
 
 fn Reading.box_excess(self, toy: Toy) -> F64 { @reach - F64(toy.box_width) / 2.0 }
 
@@ -259,12 +267,17 @@ fn Reading.wood_excess(self, outline: [Point], toy: Toy) -> F64 {
 fn breaks_a_rule(lifts: [F64], toy: Toy, radius: Int, margin: F64) -> Bool {
   readings = take_readings(lifts, toy, radius)
   for i, reading in readings {
-    excesses = [reading.slope_excess(toy), reading.box_excess(toy), bend_excess(readings, i)]
+    excesses = [
+      reading.path_slope - toy.slope_limit,
+      reading.box_excess(toy),
+      bend_excess(readings, i),
+    ]
     if excesses.any(excess => not excess <= margin) { return true }
   }
 
   outline = outline_of(readings)
   readings.any(reading => not reading.wood_excess(outline, toy) <= margin)
+    or readings.any(reading => not reading.slope_excess(outline, toy) <= margin)
 }
 
 // Within the slack, rounding may decide a reason either way.
@@ -283,14 +296,14 @@ fn expect_true_misfit(lifts: [F64], toy: Toy, misfit: Misfit) {
   for i, reading in readings {
     offense = misfit.offenses.first_where(listed => listed.sample == i)
     undercut_excess = max(bend_excess(readings, i), reading.wood_excess(outline, toy))
-    expect agrees(offense?.jams else false, reading.slope_excess(toy))
+    expect agrees(offense?.jams else false, reading.slope_excess(outline, toy))
     expect agrees(offense?.is_undercut else false, undercut_excess)
     expect agrees(offense?.hits_box else false, reading.box_excess(toy))
   }
 
   for offense in misfit.offenses {
     reading = readings[offense.sample]
-    expect offense.slope.is_near(reading.slope, slack)
+    expect offense.slope.is_near(reading.slope(outline, toy), slack)
     expect offense.angle.is_near(
       (90.0 - direction(reading.center, axle).to_degrees()).floor_mod(360.0),
       slack,
@@ -412,7 +425,7 @@ test "so it is for corners with gentle slopes, where the roller rests beside its
       slope_limit: between(edit rng, 15.0, 30.0),
       tolerance: between(edit rng, 0.2, 1.0),
       min_radius: 1,
-      box_width: 70,
+      box_width: 56,
     }
 
     if check_cut(motion(poses, :straight, 12 + rng.below(37)), toy) { accepted += 1 }
