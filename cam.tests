@@ -88,6 +88,12 @@ test "a toy that can't be built is refused" {
   expect mistake_in(lifts, Toy { ..bird, box_width: 0 }) == :box_width
 }
 
+test "a tolerance that's lost in rounding is named, and isn't blamed on the motion" {
+  still = List.filled(360, 0.0)
+  toy = Toy { ..bird, tolerance: F64.epsilon() }
+  expect radius_for(still, toy) fails :bad_input(:tolerance)
+}
+
 test "as each bad argument is mended, the next one is named" {
   var lifts: List<F64> = [0.0, F64.nan()]
   var toy = Toy {
