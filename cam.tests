@@ -1,3 +1,4 @@
+import random
 import ./motions { nods }
 
 const bird = Toy {
@@ -92,6 +93,38 @@ test "a tolerance that's lost in rounding is named, and isn't blamed on the moti
   still = List.filled(360, 0.0)
   toy = Toy { ..bird, tolerance: F64.epsilon() }
   expect radius_for(still, toy) fails :bad_input(:tolerance)
+}
+
+// From far below an atom to near the largest float, and closely around a workshop's sizes.
+fn any_magnitude(edit rng: random.Rng) -> F64 {
+  decades = if rng.below(4) == 0 { 300.0 } else { 20.0 }
+  F64(10).pow(decades * (2.0 * rng.float() - 1.0))
+}
+
+// Any roller can follow a disc, with no slope and no wood in its way.
+test "rounding never makes a disc grow or not fit, whatever the size of the toy's numbers" {
+  var rng = random.new(1), accepted = 0
+  for _ in 0..4000 {
+    (one, other) = (any_magnitude(edit rng), any_magnitude(edit rng))
+    toy = Toy {
+      roller_radius: max(one, other),
+      slope_limit: min(any_magnitude(edit rng), 89.0),
+      tolerance: min(one, other),
+      min_radius: 1 + rng.below(100),
+      box_width: 200,
+    }
+
+    radius = radius_for(List.filled(3 + rng.below(60), 0.0), toy) catch problem {
+      expect problem is :bad_input(:roller_radius | :tolerance)
+      expect toy.tolerance < 1e-9 or toy.roller_radius > 1e6
+      continue
+    }
+
+    expect radius == toy.min_radius
+    accepted += 1
+  }
+
+  expect accepted >= 200
 }
 
 test "as each bad argument is mended, the next one is named" {
