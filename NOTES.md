@@ -23,5 +23,6 @@ SPEC.md is a brief, so these were decided without the owner.
 - If no size fits, the offenses are those of the largest cam whose highest lift is inside the box. If even `min_radius` is too large for that, they're those of `min_radius`.
 - A slope equal to the limit passes, and so does a cam that just reaches the wall.
 - It takes at least three lifts, all finite. `min_radius` and `box_width` are whole millimeters, from 1 up.
+- The tolerance is at least 1e-9 mm and the roller's radius at most 1e6 mm. Beyond those, rounding would decide the answer.
 - If several arguments are bad, only the first that's found is named: the lifts, then the toy's fields in order, then the outline's size.
 - With very few samples, the straight lines between the points can pass nearer to the axle than the radius.

@@ -26,7 +26,7 @@ int main(void) {
   cam_Toy toy = {
     .roller_radius = 5,
     .slope_limit = 30,  // Above 0 and below 90.
-    .tolerance = 0.2,   // How far the wood may poke into the roller. Above 0, and below its radius.
+    .tolerance = 0.2,   // How far the wood may poke into the roller. From 1e-9, and below its radius.
     .min_radius = 8,    // Where the search starts. Leave wood around the axle.
     .box_width = 100,   // The axle is in the middle.
   };

@@ -7,15 +7,20 @@ must not panic
 import ./point { Point }
 import ./profile { Profile, headroom_only_shrinks, min_samples }
 
+// With a finer tolerance or a larger roller, a float's rounding would be taken for an undercut.
+export const min_tolerance = 1e-9
+export const max_roller_radius = 1e6
+
 // The parts of the toy that the cam has to work with.
 pub data Toy {
+  // Above 0, and at most `max_roller_radius`.
   roller_radius: F64,
 
   // The steepest slope (pressure angle) that won't jam. 30 is usual for a sliding rod.
   slope_limit: F64,
 
   // How far the outline, joined by straight lines, may poke into the roller at a sample. 0.2 is
-  // about the width of a pencil line.
+  // about the width of a pencil line. At least `min_tolerance`, and below the roller's radius.
   tolerance: F64,
 
   // The radius to start from, which has to leave enough wood around the axle.
@@ -146,8 +151,7 @@ export fn cut(lifts: [F64], toy: Toy, edit outline: [Point]) -> Int fails Proble
 spec fn is_sound(lifts: [F64], toy: Toy, outline_size: Int) -> Bool {
   3 <= lifts.size < outline_size
     and every lift in lifts { lift.is_finite() }
-    and toy.roller_radius.is_finite()
-    and 0.0 < toy.tolerance < toy.roller_radius
+    and 1e-9 <= toy.tolerance < toy.roller_radius <= 1e6
     and 0.0 < toy.slope_limit < 90.0
     and toy.min_radius >= 1
     and toy.box_width >= 1
@@ -163,9 +167,9 @@ spec fn has_mistake(mistake: BadInput, lifts: [F64], toy: Toy, outline_size: Int
   match mistake {
     :too_few_lifts => lifts.size < 3
     :lift_not_finite(at) => at < lifts.size and not lifts[at].is_finite()
-    :roller_radius => not (toy.roller_radius.is_finite() and toy.roller_radius > 0.0)
+    :roller_radius => not 0.0 < toy.roller_radius <= 1e6
     :slope_limit => not 0.0 < toy.slope_limit < 90.0
-    :tolerance => not 0.0 < toy.tolerance < toy.roller_radius
+    :tolerance => not 1e-9 <= toy.tolerance < toy.roller_radius
     :min_radius => toy.min_radius < 1
     :box_width => toy.box_width < 1
     :outline_too_short => outline_size < lifts.size + 1
@@ -257,9 +261,9 @@ fn find_mistake(lifts: [F64], toy: Toy, outline_size: Size) -> BadInput? {
 
   if lifts.size < min_samples { return :too_few_lifts }
   if lifts.find_where(lift => not lift.is_finite()) is some(at) { return :lift_not_finite(at) }
-  if not (toy.roller_radius.is_finite() and toy.roller_radius > 0.0) { return :roller_radius }
+  if not 0.0 < toy.roller_radius <= max_roller_radius { return :roller_radius }
   if not 0.0 < toy.slope_limit < 90.0 { return :slope_limit }
-  if not 0.0 < toy.tolerance < toy.roller_radius { return :tolerance }
+  if not min_tolerance <= toy.tolerance < toy.roller_radius { return :tolerance }
   if toy.min_radius < 1 { return :min_radius }
   if toy.box_width < 1 { return :box_width }
   if outline_size <= lifts.size { return :outline_too_short }

@@ -95,6 +95,14 @@ test "a tolerance that's lost in rounding is named, and isn't blamed on the moti
   expect radius_for(still, toy) fails :bad_input(:tolerance)
 }
 
+test "the finest tolerance works with the largest roller, and neither can go further" {
+  toy = Toy { ..bird, roller_radius: 1e6, tolerance: 1e-9, min_radius: each(1, 100) }
+  still = List.filled(each(3, 360), 0.0)
+  expect radius_for(still, toy) == toy.min_radius
+  expect radius_for(still, Toy { ..toy, roller_radius: 1.001e6 }) fails :bad_input(:roller_radius)
+  expect radius_for(still, Toy { ..toy, tolerance: 0.999e-9 }) fails :bad_input(:tolerance)
+}
+
 // From far below an atom to near the largest float, and closely around a workshop's sizes.
 fn any_magnitude(edit rng: random.Rng) -> F64 {
   decades = if rng.below(4) == 0 { 300.0 } else { 20.0 }

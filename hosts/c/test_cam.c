@@ -89,6 +89,10 @@ static void test_bad_input(void) {
   EXPECT(is_refused(cut(360, (cam_Toy){0}, 361), cam_BadInput_roller_radius));
   EXPECT(is_refused(cam_cut((cam_F64Slice){0}, &bird, (cam_MutablePointSlice){0}), cam_BadInput_too_few_lifts));
 
+  cam_Toy exact = bird;
+  exact.tolerance = cam_min_tolerance / 2;
+  EXPECT(is_refused(cut(360, exact, 361), cam_BadInput_tolerance));
+
   lifts[7] = NAN;
   cam_IntOrProblem result = cut(360, bird, 361);
   EXPECT(is_refused(result, cam_BadInput_lift_not_finite) && result.failed.bad_input.lift_not_finite == 7);
