@@ -30,6 +30,12 @@ grep -qx 'No cam fits. With a radius of 8 mm:' dist/offenses.txt
 grep -qx '  at 18 degrees: jams (slope 30.4)' dist/offenses.txt
 grep -qx '  at 90 degrees: hits the box' dist/offenses.txt
 
+# A drawing that couldn't be written isn't a success.
+status=0
+dist/bird 100 >&- 2> dist/error.txt || status=$?
+test "$status" -eq 1
+grep -q "Can't write the drawing" dist/error.txt
+
 # README.md's example is what callers copy.
 sed -n '/^```c$/,/^```$/p' README.md | sed '/^```/d' > dist/example.c
 cc -Wall -Wextra -Werror -Idist/c dist/example.c dist/c/libcam.a -pthread -lm -o dist/example
