@@ -69,7 +69,9 @@ int main(int argc, char **argv) {
       cam_cut((cam_F64Slice){lifts, SAMPLES}, &toy, (cam_MutablePointSlice){outline, SAMPLES + 1});
   if (result.kind == cam_IntOrProblem_ok) {
     print_drawing(outline, SAMPLES + 1, result.ok);
-    return 0;
+    if (fflush(stdout) == 0 && !ferror(stdout)) return 0;
+    perror("Can't write the drawing");
+    return 1;
   }
 
   if (result.failed.kind == cam_Problem_no_fit) print_offenses(&result.failed.no_fit);
