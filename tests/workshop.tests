@@ -100,20 +100,21 @@ fn crosses_itself(outline: [Point]) -> Bool {
   false
 }
 
-fn nearest_wood(center: Point, outline: [Point]) -> Point {
-  var nearest = outline[0]
+// Returns the place between a and b that's nearest to `center`.
+fn foot(center: Point, a: Point, b: Point) -> Point {
+  along = (center.x - a.x) * (b.x - a.x) + (center.y - a.y) * (b.y - a.y)
+  share = (along / distance(a, b).powi(2)).clamp(0.0, 1.0)
+  Point { x: a.x + share * (b.x - a.x), y: a.y + share * (b.y - a.y) }
+}
+
+fn gap(center: Point, outline: [Point]) -> F64 {
+  var nearest = F64.infinity()
   for i in 1..outline.size {
-    (a, b) = (outline[i - 1], outline[i])
-    along = (center.x - a.x) * (b.x - a.x) + (center.y - a.y) * (b.y - a.y)
-    share = (along / distance(a, b).powi(2)).clamp(0.0, 1.0)
-    foot = Point { x: a.x + share * (b.x - a.x), y: a.y + share * (b.y - a.y) }
-    if distance(center, foot) < distance(center, nearest) { nearest = foot }
+    nearest = min(nearest, distance(center, foot(center, outline[i - 1], outline[i])))
   }
 
   nearest
 }
-
-fn gap(center: Point, outline: [Point]) -> F64 { distance(center, nearest_wood(center, outline)) }
 
 // Returns the outline as it stands when the way from the axle to `center` points straight up.
 fn upright(outline: [Point], center: Point) -> List<Point> {
@@ -164,12 +165,20 @@ fn lean(center: Point, touch: Point) -> F64 {
   (x * center.y - y * center.x).abs().atan2(x * center.x + y * center.y).to_degrees()
 }
 
-// Lowers a roller onto an outline, and returns the lean of the push from the wood that stops it.
-fn resting_lean(outline: [Point], roller: F64) -> F64 {
+// Lowers a roller onto an outline, and returns the lean of the push from the wood that stops it. If
+// it touches several places at once, any of them may be the one that pushes.
+fn resting_leans(outline: [Point], roller: F64) -> List<F64> {
   // An outline that's refused may double back, and a line stops the roller whichever way it runs.
   height = max(resting_height(outline, roller), resting_height(outline.reversed(), roller))
   center = Point { x: 0.0, y: height }
-  lean(center, nearest_wood(center, outline))
+  var leans = List<F64>()
+  for i in 1..outline.size {
+    touch = foot(center, outline[i - 1], outline[i])
+    if distance(center, touch).is_near(roller, 1e-12) { leans.push(lean(center, touch)) }
+  }
+
+  expect not leans.is_empty()
+  leans
 }
 
 const axle = Point { x: 0.0, y: 0.0 }
@@ -191,7 +200,7 @@ fn expect_working_cam(lifts: [F64], toy: Toy, radius: Int, outline: [Point]) {
     expect resting_height(wood, toy.roller_radius - toy.tolerance) <= wanted + slack
 
     // Whatever wood it comes to rest on, the push doesn't jam it.
-    expect resting_lean(wood, toy.roller_radius) <= toy.slope_limit + slack
+    expect resting_leans(wood, toy.roller_radius).any(push => push <= toy.slope_limit + slack)
   }
 }
 
@@ -234,15 +243,12 @@ fn outline_of(readings: [Reading]) -> List<Point> {
   List.filled_by(readings.size + 1, i => readings[i % readings.size].touch)
 }
 
-fn Reading.slope(self, outline: [Point], toy: Toy) -> F64 {
-  max(@path_slope, resting_lean(upright(outline, @center), toy.roller_radius))
+// The slope for each place that the roller rests on.
+fn Reading.slopes(self, outline: [Point], toy: Toy) -> List<F64> {
+  resting_leans(upright(outline, @center), toy.roller_radius).map(push => max(@path_slope, push))
 }
 
 // An excess is how far a rule is broken, which is negative if it's kept with room to spare.
-
-fn Reading.slope_excess(self, outline: [Point], toy: Toy) -> F64 {
-  @slope(outline, toy) - toy.slope_limit
-}
 
 fn Reading.box_excess(self, toy: Toy) -> F64 { @reach - F64(toy.box_width) / 2.0 }
 
@@ -276,8 +282,14 @@ fn breaks_a_rule(lifts: [F64], toy: Toy, radius: Int, margin: F64) -> Bool {
   }
 
   outline = outline_of(readings)
-  readings.any(reading => not reading.wood_excess(outline, toy) <= margin)
-    or readings.any(reading => not reading.slope_excess(outline, toy) <= margin)
+  if readings.any(reading => not reading.wood_excess(outline, toy) <= margin) { return true }
+
+  // A negative margin asks whether rounding could break a rule, and so whether a tie could.
+  readings.any(reading => {
+    slopes = reading.slopes(outline, toy)
+    slope = (if margin < 0.0 { slopes.max() } else { slopes.min() }) else never
+    not slope - toy.slope_limit <= margin
+  })
 }
 
 // Within the slack, rounding may decide a reason either way.
@@ -296,14 +308,15 @@ fn expect_true_misfit(lifts: [F64], toy: Toy, misfit: Misfit) {
   for i, reading in readings {
     offense = misfit.offenses.first_where(listed => listed.sample == i)
     undercut_excess = max(bend_excess(readings, i), reading.wood_excess(outline, toy))
-    expect agrees(offense?.jams else false, reading.slope_excess(outline, toy))
+    jams = offense?.jams else false
+    expect reading.slopes(outline, toy).any(slope => agrees(jams, slope - toy.slope_limit))
     expect agrees(offense?.is_undercut else false, undercut_excess)
     expect agrees(offense?.hits_box else false, reading.box_excess(toy))
   }
 
   for offense in misfit.offenses {
     reading = readings[offense.sample]
-    expect offense.slope.is_near(reading.slope(outline, toy), slack)
+    expect reading.slopes(outline, toy).any(slope => offense.slope.is_near(slope, slack))
     expect offense.angle.is_near(
       (90.0 - direction(reading.center, axle).to_degrees()).floor_mod(360.0),
       slack,
@@ -374,8 +387,15 @@ test "a cam grows until the line that the roller rests on doesn't jam" {
   var outline = List.filled(25, axle)
   radius = cut(lifts, toy, edit outline)
   for center in wanted_centers(lifts, toy, radius) {
-    expect resting_lean(upright(outline, center), 8.0) <= 30.0
+    expect resting_leans(upright(outline, center), 8.0).all(push => push <= 30.0)
   }
+}
+
+// At 312 degrees, a corner of the step is exactly as far from the roller's center as the sample's
+// own point is.
+test "a roller may rest on two places at once" {
+  toy = Toy { roller_radius: 13.0, slope_limit: 1.0, tolerance: 0.2, min_radius: 2, box_width: 1 }
+  expect not check_cut(motion([5.0, 0.0], :sudden, 30), toy)
 }
 
 test "so it is for any roller, tolerance and first radius" (
