@@ -8,6 +8,15 @@ test "the nearest place on a line is an end, or straight across" {
   expect at(1.0, 3.0).distance_squared_to(start, start) == 4.0
 }
 
+test "so it is on a line as short as those of a finely sampled cam" {
+  (start, end) = (at(0.0, 0.0), at(0.01, 0.0))
+  for thousandths in -5..=15 {
+    x = F64(thousandths) / 1000.0
+    beyond = x - x.clamp(0.0, 0.01)
+    expect at(x, 1.0).distance_squared_to(start, end).is_near(1.0 + beyond * beyond, 1e-12)
+  }
+}
+
 test "a path may come too close between its points" {
   path = [at(-9.0, 9.0), at(-9.0, 2.0), at(9.0, 2.0)]
   expect at(0.0, 0.0).is_clear_of(path, 2.0)
