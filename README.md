@@ -51,9 +51,9 @@ int main(void) {
 
 The axle is at (0, 0), and y runs up. The outline runs clockwise from the top, so the cam turns counterclockwise under a roller that slides straight up and down above the axle. The radius is the cam's at the lowest lift. Only the differences between lifts matter, so they may be negative.
 
-The cam is only checked at the samples, so use plenty. 360 is a good number. Pass the lifts unrounded, since rounding makes small bumps, and the cam grows until the roller can follow those too.
+The cam is only checked at the samples, so use plenty. 360 is a good number. Pass the lifts unrounded, and don't repeat the first one at 360 degrees. Either makes small bumps, and the cam grows until the roller can follow those too.
 
-A call takes about 2 ms for 360 samples, 0.1 s for 3,600 and 9 s for 36,000, since each roller position is compared with the whole outline. Each radius is tried in turn, so give the box's real width, which ends a hopeless search.
+A call usually takes about 2 ms for 360 samples, 0.1 s for 3,600 and 11 s for 36,000, since each roller position is compared with the whole outline. Each radius is tried in turn, and one that only fails for wood in the roller's way can cost that much again, so a tolerance of 0.001 has taken 17 s for 3,600 samples. Give the box's real width, which ends a hopeless search.
 
 ## When a size passes
 A size passes if every sample is free of these. An offense says which of them it has.
@@ -67,7 +67,10 @@ A size passes if every sample is free of these. An offense says which of them it
 ## Where the promises stop
 - **Nothing is promised between samples.** There the roller rides on straight lines, and can stray from the motion and climb more steeply than the limit. With the 360 samples above, it stays within 0.003 mm and reaches 29.7 degrees. With 24 samples of the same motion, it strays by 0.62 mm and reaches 34 degrees, though the limit is 30. With three, a still bird gets a triangle, which reaches 52 degrees at a radius of 30 mm.
 - **The tolerance isn't a limit on the lift's error.** It's measured toward the roller's center, so wood that pokes in from the side lifts the roller by more. A sudden step of 16 mm in 24 samples, with a slope limit of 60 and a tolerance of 0.2, leaves it 0.24 mm too high, and steeper wood can do worse. At a sample the roller never rests too low, and a roller that's smaller by the tolerance never rests too high.
-- **The box only has to hold the outline.** No room is left for play, and a point at the wall may be over it by a float's rounding.
+- **The lifts are taken as exact.** The two nods above need a radius of 22 mm, but 38 if their lifts are rounded to 0.1 mm, and 118 if to whole millimeters.
+- **The radius isn't a promise of wood around the axle.** With the three lifts 0, 15 and 0, a line of an 8 mm cam passes 2.5 mm from it.
+- **The box only has to hold the outline.** No room is left for play, and a point at the wall may be over it by a float's rounding. The outline can also bulge past the highest lift: by 0.00004 mm at each end of a 15 mm rest at the top. So that cam, whose radius is 15 mm, needs a box of 61 and not 60.
+- **Rounding can decide the answer** for a cam that's many meters across, if the tolerance is near its finest.
 
 ## What's proved
 These hold for every input. Slopes, bends and distances here are as the library works them out, in floating point. The claims use the same formulas as the code, so a wrong formula would leave them all true.
@@ -85,5 +88,6 @@ These hold for every input. Slopes, bends and distances here are as the library 
   - a roller that's lowered onto the outline rests at each sample's lift, as nearly as is said above;
   - the outline keeps the slope limit at the samples, both at its points and where that roller rests, stays in the box and never crosses itself;
   - a plain version finds the same radius and outline, or the same offenses, slopes and reasons.
+- That rounding doesn't spoil a still bird's disc, for rollers, tolerances and slope limits of any size that's accepted, and radii of up to 100 mm.
 - The figures in "Where the promises stop", which are measured on those examples alone.
 - The C interface, the demo and the example above, which test/hosts.sh builds and runs.

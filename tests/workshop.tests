@@ -526,3 +526,24 @@ test "wood that pokes into the roller's side lifts it by more than the tolerance
   (lifts, toy) = (motion([0.0, 16.0, 16.0, 16.0], :sudden, 24), Toy { ..bird, slope_limit: 60.0 })
   expect ride(lifts, toy).lift_error(lifts, toy).is_near(0.24, 0.005)
 }
+
+test "with 3 samples, a line can pass much nearer to the axle than the radius" {
+  var outline = List.filled(4, axle)
+  expect cut([0.0, 15.0, 0.0], bird, edit outline) == 8
+  expect gap(axle, outline).is_near(2.5, 0.05)
+}
+
+test "the ends of a rest at the top bulge, so it doesn't fit a box with no play" {
+  lifts = motion([0.0, 15.0, 15.0, 0.0], :smooth, 360)
+  var outline = List.filled(361, axle)
+  expect cut(lifts, Toy { ..bird, box_width: 60 }, edit outline) fails :no_fit(_)
+  expect cut(lifts, Toy { ..bird, box_width: 61 }, edit outline) == 15
+  expect distance(axle, outline[90]).is_near(30.00004, 0.000005)
+}
+
+test "a cam grows to follow the steps in rounded lifts" {
+  (step, radius) = each((0.01, 22), (0.1, 38), (1.0, 118))
+  lifts = two_nods(360).map(lift => (lift / step).round() * step)
+  var outline = List.filled(361, axle)
+  expect cut(lifts, Toy { ..bird, box_width: 300 }, edit outline) == radius
+}
