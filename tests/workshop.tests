@@ -398,6 +398,20 @@ test "a roller may rest on two places at once" {
   expect not check_cut(motion([5.0, 0.0], :sudden, 30), toy)
 }
 
+// At a radius of 12, the wood pokes less than 0.5 mm into the roller at 60 and 120 degrees. But it
+// comes from the side, and so lifts it by 0.63.
+test "a cam grows until the roller rests within the tolerance of its lift" {
+  peck = List.filled_by(12, i => if i == 3 { 10.0 } else { 0.0 })
+  toy = Toy { roller_radius: 8.0, slope_limit: 45.0, tolerance: 0.5, min_radius: 8, box_width: 150 }
+  var outline = List.filled(13, axle)
+  radius = cut(peck, toy, edit outline)
+  for center in wanted_centers(peck, toy, radius) {
+    expect resting_height(upright(outline, center), 8.0) - distance(axle, center) <= 0.5
+  }
+
+  expect radius == 14
+}
+
 test "so it is for any roller, tolerance and first radius" (
   seed: u64,
   easing: Easing,
