@@ -108,6 +108,14 @@ export fn cut(lifts: [F64], toy: Toy, edit outline: [Point]) -> Int fails Proble
     every lift in lifts { F64(result) + (lift - lowest) <= F64(toy.box_width) / 2.0 }
   }
 
+  // Nor does any part of that line hold the bird too high.
+  claim if succeeds {
+    every sample in 0..lifts.size {
+      Profile.new(lifts, result, toy.roller_radius)
+        .lets_roller_down(outline[..lifts.size + 1], sample, toy.tolerance)
+    }
+  }
+
   // If none fits, then no radius at all would have, and the reason is given.
   claim if fails :no_fit(_) {
     every radius: Int { radius < toy.min_radius or not works(lifts, toy, radius) }
@@ -202,6 +210,7 @@ spec fn works_at(profile: Profile, toy: Toy, sample: Int) -> Bool {
     and profile.bends_gently(sample)
     and profile.runs_onward(sample)
     and roller_is_clear(profile, sample, toy.roller_radius - toy.tolerance)
+    and profile.lets_roller_down(profile.outline(), sample, toy.tolerance)
     and profile.fits(sample, toy.box_width)
 }
 
@@ -248,6 +257,7 @@ spec fn has_its_reasons(offense: Offense, profile: Profile, toy: Toy) -> Bool {
   can_follow = profile.bends_gently(sample)
     and profile.runs_onward(sample)
     and roller_is_clear(profile, sample, toy.roller_radius - toy.tolerance)
+    and profile.lets_roller_down(profile.outline(), sample, toy.tolerance)
   slope = profile.slope(profile.outline(), sample)
   identical(offense.slope, slope)
     and offense.jams != (slope <= toy.slope_limit)

@@ -69,6 +69,23 @@ pub fn Profile.slope(self, outline: [Point], sample: Size) -> F64 {
   if at_rest > on_path { at_rest } else { on_path }
 }
 
+// No corner or line of the outline stops a lowered roller more than `tolerance` above its wanted
+// height. The sample's own point is taken to stop it at just that height.
+pub spec fn Profile.lets_roller_down(self, outline: [Point], sample: Int, tolerance: F64) -> Bool {
+  if not 0 <= sample < @lifts.size { return false }
+  top = Point { x: 0.0, y: 1.0 }.turned_clockwise(F64(sample) * @step())
+  ceiling = @center_height(sample) + tolerance
+  @center_height(sample) <= ceiling and every next in 1..outline.size {
+    (start, end) = (outline[next - 1].with_top(top), outline[next].with_top(top))
+    (next - 1 == sample or not is_above(land_on_corner(start, @roller_radius), ceiling))
+      and not is_above(land_on_line(start, end, @roller_radius), ceiling)
+  }
+}
+
+spec fn is_above(landing: Landing?, height: F64) -> Bool {
+  landing is some(stop) and stop.height > height
+}
+
 // Returns the slope in degrees for a roller that keeps exactly to its path.
 pub fn Profile.path_slope(self, sample: Size) -> F64 {
   require sample < @lifts.size

@@ -165,12 +165,15 @@ fn lean(center: Point, touch: Point) -> F64 {
   (x * center.y - y * center.x).abs().atan2(x * center.x + y * center.y).to_degrees()
 }
 
+// An outline that's refused may double back, and a line stops the roller whichever way it runs.
+fn resting_height_either_way(outline: [Point], roller: F64) -> F64 {
+  max(resting_height(outline, roller), resting_height(outline.reversed(), roller))
+}
+
 // Lowers a roller onto an outline, and returns the lean of the push from the wood that stops it. If
 // it touches several places at once, any of them may be the one that pushes.
 fn resting_leans(outline: [Point], roller: F64) -> List<F64> {
-  // An outline that's refused may double back, and a line stops the roller whichever way it runs.
-  height = max(resting_height(outline, roller), resting_height(outline.reversed(), roller))
-  center = Point { x: 0.0, y: height }
+  center = Point { x: 0.0, y: resting_height_either_way(outline, roller) }
   var leans = List<F64>()
   for i in 1..outline.size {
     touch = foot(center, outline[i - 1], outline[i])
@@ -193,10 +196,11 @@ fn expect_working_cam(lifts: [F64], toy: Toy, radius: Int, outline: [Point]) {
     expect lean(center, touch) <= toy.slope_limit + slack
     expect distance(axle, touch) <= F64(toy.box_width) / 2.0 + slack
 
-    // The roller can't sink below its lift, and one that's smaller by the tolerance gets down to
-    // it.
+    // The roller rests no lower than its lift, and no higher than the tolerance allows. One that's
+    // smaller by the tolerance gets all the way down.
     (wood, wanted) = (upright(outline, center), distance(axle, center))
     expect resting_height(wood, toy.roller_radius) >= wanted - slack
+    expect resting_height(wood, toy.roller_radius) <= wanted + toy.tolerance + slack
     expect resting_height(wood, toy.roller_radius - toy.tolerance) <= wanted + slack
 
     // Whatever wood it comes to rest on, the push doesn't jam it.
@@ -261,12 +265,12 @@ fn bend_excess(readings: [Reading], i: Size) -> F64 {
   max(here.sharpness - 1.0, backward)
 }
 
-// Wood that pokes too far into the roller, or lies over its center.
+// Wood that stops the roller too high, pokes too far into it, or lies over its center.
 fn Reading.wood_excess(self, outline: [Point], toy: Toy) -> F64 {
-  max(
-    toy.roller_radius - toy.tolerance - gap(@center, outline),
-    resting_height(upright(outline, @center), 0.0) - distance(axle, @center),
-  )
+  (wood, wanted) = (upright(outline, @center), distance(axle, @center))
+  too_high = resting_height_either_way(wood, toy.roller_radius) - wanted - toy.tolerance
+  too_deep = toy.roller_radius - toy.tolerance - gap(@center, outline)
+  max(too_high, max(too_deep, resting_height(wood, 0.0) - wanted))
 }
 
 // Returns true if the cam breaks any rule by more than `margin`.
@@ -463,6 +467,29 @@ test "so it is for corners with gentle slopes, where the roller rests beside its
     }
 
     if check_cut(motion(poses, :straight, 12 + rng.below(37)), toy) { accepted += 1 }
+  }
+
+  expect 10 <= accepted <= 140
+}
+
+test "so it is for sudden pecks, whose steep sides lift the roller by more than they poke into it" {
+  var rng = random.new(5), accepted = 0
+  for _ in 0..150 {
+    lifts = List.filled_by(8 + rng.below(17), _ => if rng.below(2) == 0 {
+      0.0
+    } else {
+      between(edit rng, 0.0, 20.0)
+    })
+
+    toy = Toy {
+      roller_radius: between(edit rng, 1.0, 8.0),
+      slope_limit: between(edit rng, 45.0, 89.0),
+      tolerance: between(edit rng, 0.1, 0.9),
+      min_radius: 1,
+      box_width: 90,
+    }
+
+    if check_cut(lifts, toy) { accepted += 1 }
   }
 
   expect 10 <= accepted <= 140
