@@ -26,7 +26,7 @@ int main(void) {
   cam_Toy toy = {
     .roller_radius = 5,
     .slope_limit = 30,  // Above 0 and below 90.
-    .tolerance = 0.2,   // How far the wood may poke into the roller. From 1e-9, and below its radius.
+    .tolerance = 0.2,   // How far above its lift the roller may rest. From 1e-9, and below its radius.
     .min_radius = 8,    // Where the search starts. Leave wood around the axle.
     .box_width = 100,   // The axle is in the middle.
   };
@@ -51,6 +51,8 @@ int main(void) {
 
 The axle is at (0, 0), and y runs up. The outline runs clockwise from the top, so the cam turns counterclockwise under a roller that slides straight up and down above the axle. The radius is the cam's at the lowest lift. Only the differences between lifts matter, so they may be negative.
 
+The tolerance is a height. Straight lines between the outline's points cut across a hollow, and hold the roller up. So at each sample, the roller is lowered onto those lines from straight above the axle. On an accepted cam it rests at your lift: never lower, and never higher by more than the tolerance, a float's rounding apart.
+
 The cam is only checked at the samples, so use plenty. 360 is a good number. Pass the lifts unrounded, and don't repeat the first one at 360 degrees. Either makes small bumps, and the cam grows until the roller can follow those too.
 
 A call usually takes about 2 ms for 360 samples, 0.1 s for 3,600 and 11 s for 36,000, since each roller position is compared with the whole outline. Each radius is tried in turn, and one that only fails for wood in the roller's way can cost that much again, so a tolerance of 0.001 has taken 17 s for 3,600 samples. Give the box's real width, which ends a hopeless search.
@@ -61,22 +63,22 @@ A size passes if every sample is free of these. An offense says which of them it
 | Offense | Meaning |
 |-|-|
 | `jams` | The slope, or pressure angle, is over the limit. It's the steepest of the slope at the outline's point, the climbs to the two neighboring samples, and the slope of the wood that the roller rests on when the points are joined by straight lines. |
-| `is_undercut` | The roller's path goes over a peak at least as sharp as the roller, or the outline doubles back as seen from the axle, or the outline, joined by straight lines, pokes into the roller by more than the tolerance or passes over its center. |
+| `is_undercut` | The roller's path goes over a peak at least as sharp as the roller, or the outline doubles back as seen from the axle, or the outline, joined by straight lines, stops the lowered roller above its lift by more than the tolerance. That includes any wood that pokes that far into the roller, or passes over its center. |
 | `hits_box` | The outline's point, or the bottom of the roller, is more than half the box's width from the axle. |
 
 ## Where the promises stop
 - **Nothing is promised between samples.** There the roller rides on straight lines, and can stray from the motion and climb more steeply than the limit. With the 360 samples above, it stays within 0.003 mm and reaches 29.7 degrees. With 24 samples of the same motion, it strays by 0.62 mm and reaches 34 degrees, though the limit is 30. With three, a still bird gets a triangle, which reaches 52 degrees at a radius of 30 mm.
-- **The tolerance isn't a limit on the lift's error.** It's measured toward the roller's center, so wood that pokes in from the side lifts the roller by more. A sudden step of 16 mm in 24 samples, with a slope limit of 60 and a tolerance of 0.2, leaves it 0.24 mm too high, and steeper wood can do worse. At a sample the roller never rests too low, and a roller that's smaller by the tolerance never rests too high.
 - **The lifts are taken as exact.** The two nods above need a radius of 22 mm, but 38 if their lifts are rounded to 0.1 mm, and 118 if to whole millimeters.
 - **The radius isn't a promise of wood around the axle.** With the three lifts 0, 15 and 0, a line of an 8 mm cam passes 2.5 mm from it.
 - **The box only has to hold the outline.** No room is left for play, and a point at the wall may be over it by a float's rounding. The outline can also bulge past the highest lift: by 0.00004 mm at each end of a 15 mm rest at the top. So that cam, whose radius is 15 mm, needs a box of 61 and not 60.
 - **Rounding can decide the answer** for a cam that's many meters across, if the tolerance is near its finest.
 
 ## What's proved
-These hold for every input. Slopes, bends and distances here are as the library works them out, in floating point. The claims use the same formulas as the code, so a wrong formula would leave them all true.
+These hold for every input. Slopes, bends, heights and distances here are as the library works them out, in floating point. The claims use the same formulas as the code, so a wrong formula would leave them all true.
 
 - An accepted outline is closed, and each point is clockwise of the one before. The rest of the array is untouched.
 - An accepted cam is within the slope limit at every sample, passes the other checks above, and has room in the box for its highest lift.
+- At each sample of an accepted cam, no line of the outline and no other sample's point stops the lowered roller more than the tolerance above its lift. That the sample's own point stops it at its lift, so that it's never lower, is only tested.
 - Its radius is the smallest whole number of millimeters, from `min_radius` up, that passes.
 - "No fit" is only reported if no such radius passes. It names the largest one that has room for the highest lift, or `min_radius` if none has.
 - It lists exactly the angles that fail at that radius, in order, and there's at least one. Each gives its slope, at least one reason, and just those reasons that apply.
@@ -85,7 +87,7 @@ These hold for every input. Slopes, bends and distances here are as the library 
 
 ## What's only tested
 - That the formulas describe real wood. profile.tests compares them with textbook cams. tests/workshop.tests cuts cams for generated toys, with 3 to 60 samples and with 360, rollers of 0.5 to 15 mm and boxes of up to 240 mm, and uses none of the library's geometry to check that:
-  - a roller that's lowered onto the outline rests at each sample's lift, as nearly as is said above;
+  - a roller that's lowered onto the outline rests at each sample's lift, never lower, and never higher by more than the tolerance;
   - the outline keeps the slope limit at the samples, both at its points and where that roller rests, stays in the box and never crosses itself;
   - a plain version finds the same radius and outline, or the same offenses, slopes and reasons.
 - That rounding doesn't spoil a still bird's disc, for rollers, tolerances and slope limits of any size that's accepted, and radii of up to 100 mm.

@@ -19,8 +19,9 @@ pub data Toy {
   // The steepest slope (pressure angle) that won't jam. 30 is usual for a sliding rod.
   slope_limit: F64,
 
-  // How far the outline, joined by straight lines, may poke into the roller at a sample. 0.2 is
-  // about the width of a pencil line. At least `min_tolerance`, and below the roller's radius.
+  // How far above its wanted height the roller may rest at a sample, when it's lowered onto the
+  // outline, joined by straight lines. 0.2 is about the width of a pencil line. At least
+  // `min_tolerance`, and below the roller's radius.
   tolerance: F64,
 
   // The radius to start from, which has to leave enough wood around the axle.
@@ -52,7 +53,7 @@ pub data Offense {
   jams: Bool,
 
   // The roller can't follow here. The bend is too sharp, the outline doubles back, or another part
-  // of it is in the roller's way.
+  // of it holds the roller too high by more than the tolerance.
   is_undercut: Bool,
 
   // The cam would hit the box's wall.
@@ -206,7 +207,7 @@ spec fn works(lifts: [F64], toy: Toy, radius: Int) -> Bool {
 
 spec fn works_at(profile: Profile, toy: Toy, sample: Int) -> Bool {
   0 <= sample < profile.lifts.size
-    and profile.slope(profile.outline(), sample) <= toy.slope_limit
+    and profile.slope(profile.landing(profile.outline(), sample), sample) <= toy.slope_limit
     and profile.bends_gently(sample)
     and profile.runs_onward(sample)
     and roller_is_clear(profile, sample, toy.roller_radius - toy.tolerance)
@@ -258,7 +259,7 @@ spec fn has_its_reasons(offense: Offense, profile: Profile, toy: Toy) -> Bool {
     and profile.runs_onward(sample)
     and roller_is_clear(profile, sample, toy.roller_radius - toy.tolerance)
     and profile.lets_roller_down(profile.outline(), sample, toy.tolerance)
-  slope = profile.slope(profile.outline(), sample)
+  slope = profile.slope(profile.landing(profile.outline(), sample), sample)
   identical(offense.slope, slope)
     and offense.jams != (slope <= toy.slope_limit)
     and offense.is_undercut != can_follow
@@ -405,9 +406,14 @@ fn offense_at(profile: Profile, outline: [Point], toy: Toy, sample: Size) -> Off
     has_its_reasons(offense, profile, toy)
   }
 
-  slope = profile.slope(outline, sample)
+  landing = profile.landing(outline, sample)
+  slope = profile.slope(landing, sample)
   jams = not slope <= toy.slope_limit
-  is_clear = clears_roller(profile, outline, sample, toy.roller_radius - toy.tolerance)
+
+  // Wood that's too deep in the roller also holds it too high. But a landing overlooks a point that
+  // has overflowed, and the second test doesn't.
+  is_clear = profile.keeps_lift(landing, sample, toy.tolerance)
+    and clears_roller(profile, outline, sample, toy.roller_radius - toy.tolerance)
   is_undercut = not (profile.bends_gently(sample) and profile.runs_onward(sample) and is_clear)
   hits_box = not profile.fits(sample, toy.box_width)
   if not (jams or is_undercut or hits_box) { return none }

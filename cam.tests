@@ -221,3 +221,58 @@ test "a cam grows until the roller fits in a notch that's one sample wide" {
   expect misfit.offenses.any(offense => offense.angle == 90.0)
   expect misfit.offenses.all(offense => offense.is_undercut and not offense.jams)
 }
+
+const peck = [0.0, 0.0, 0.0, 10.0, 0.0, 0.0, 0.0, 0.0, 0.0, 0.0, 0.0, 0.0]
+
+const pecker = Toy {
+  roller_radius: 8.0,
+  slope_limit: 45.0,
+  tolerance: 0.5,
+  min_radius: 8,
+  box_width: 150,
+}
+
+// Beside the peck, the roller rests 0.628 mm too high at a radius of 12, 0.507 at 13 and 0.41
+// at 14.
+test "the tolerance limits how high the roller rests" {
+  (tolerance, radius) = each((0.5, 14), (0.62, 13), (0.63, 12))
+  expect radius_for(peck, Toy { ..pecker, tolerance }) == radius
+}
+
+test "a roller may rest too high by exactly the tolerance" {
+  profile = Profile.new(peck, 12, 8.0)
+  (before, after) = (profile.landing(profile.outline(), 2), profile.landing(profile.outline(), 4))
+  excess = max(before.height, after.height) - (12.0 + 8.0)
+  expect radius_for(peck, Toy { ..pecker, tolerance: excess }) == 12
+  expect radius_for(peck, Toy { ..pecker, tolerance: excess - 1e-14 }) == 13
+}
+
+test "the angles where the roller rests too high are listed as undercut" {
+  var outline = old_drawing(13)
+  toy = Toy { ..pecker, box_width: 47 }
+  expect cut(peck, toy, edit outline) fails :no_fit(_)
+  expect outline == old_drawing(13)
+
+  misfit = misfit_of(peck, toy)
+  expect misfit.radius == 13
+  expect misfit.offenses.map(offense => offense.angle) == [60.0, 120.0]
+  for offense in misfit.offenses {
+    expect offense.is_undercut and not offense.jams and not offense.hits_box
+    expect offense.slope.is_near(42.29, 0.005)
+  }
+}
+
+test "a cam grows until the roller gets down between two pecks" {
+  lifts = [0.0, 2.0, 0.0, 5.0, 0.0, 0.0, 0.0, 0.0, 0.0, 0.0, 0.0, 0.0]
+  expect radius_for(lifts, Toy { ..pecker, slope_limit: 30.0 }) == 10
+}
+
+test "a cam grows until a small roller gets down between steep walls" {
+  lifts = [0, 0, 14, 7, 16, 0, 0, 16, 16, 0, 0, 0, 2, 12, 3, 0].map(lift => F64(lift))
+  expect radius_for(lifts, Toy { ..pecker, roller_radius: 2.0, slope_limit: 85.0 }) == 14
+}
+
+test "a point that overflows undercuts even the samples that are far from it" {
+  misfit = misfit_of(List.filled_by(12, i => if i == 3 { F64.max_value() } else { 0.0 }), bird)
+  expect misfit.offenses.count(offense => offense.is_undercut) == 12
+}

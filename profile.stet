@@ -61,12 +61,19 @@ pub fn Profile.runs_onward(self, sample: Size) -> Bool {
 
 // Returns the slope in degrees, which is how far the cam's push leans from the way that the roller
 // slides. Engineers call it the pressure angle. It's the steeper of the path's and that of the wood
-// which the roller rests on.
-pub fn Profile.slope(self, outline: [Point], sample: Size) -> F64 {
+// which the roller lands on.
+pub fn Profile.slope(self, landing: Landing, sample: Size) -> F64 {
   require sample < @lifts.size
 
-  (on_path, at_rest) = (@path_slope(sample), @landing(outline, sample).slope())
+  (on_path, at_rest) = (@path_slope(sample), landing.slope())
   if at_rest > on_path { at_rest } else { on_path }
+}
+
+// Returns true if the roller lands at most `tolerance` above its wanted height.
+pub fn Profile.keeps_lift(self, landing: Landing, sample: Size, tolerance: F64) -> Bool {
+  require sample < @lifts.size
+
+  landing.height <= @center_height(sample) + tolerance
 }
 
 // No corner or line of the outline stops a lowered roller more than `tolerance` above its wanted
@@ -168,8 +175,12 @@ fn Profile.roller_bottom(self, sample: Size) -> F64 {
 
 // Lowers the roller onto the outline. It's meant to stop on the sample's own point, but the
 // straight lines cut across hollows, so other wood may stop it first.
-fn Profile.landing(self, outline: [Point], sample: Size) -> Landing {
+pub fn Profile.landing(self, outline: [Point], sample: Size) -> Landing {
   require sample < @lifts.size
+
+  claim every tolerance: F64 {
+    @keeps_lift(result, sample, tolerance) == @lets_roller_down(outline, sample, tolerance)
+  }
 
   top = Point { x: 0.0, y: 1.0 }.turned_clockwise(F64(sample) * @step())
   var highest = Landing { height: @center_height(sample), tangent: @heading(sample) }

@@ -416,6 +416,19 @@ test "a cam grows until the roller rests within the tolerance of its lift" {
   expect radius == 14
 }
 
+test "so it does beside a sudden step, whose wood pokes into the roller's side" {
+  (lifts, toy) = (motion([0.0, 16.0, 16.0, 16.0], :sudden, 24), Toy { ..bird, slope_limit: 60.0 })
+  expect ride(lifts, toy).lift_error(lifts, toy) <= toy.tolerance
+}
+
+test "README.md's two nods work on the bench, finely or coarsely sampled" {
+  (samples, radius) = each((360, 22), (24, 24))
+  toy = Toy { ..bird, box_width: 100 }
+  var outline = List.filled(samples + 1, axle)
+  expect cut(two_nods(samples), toy, edit outline) == radius
+  expect check_cut(two_nods(samples), toy)
+}
+
 test "so it is for any roller, tolerance and first radius" (
   seed: u64,
   easing: Easing,
@@ -561,11 +574,6 @@ test "with 24 samples, the roller strays between them and climbs more steeply th
 test "with 3 samples, even a still bird gets a steep triangle" {
   turned = ride([0.0, 0.0, 0.0], Toy { ..bird, min_radius: 30 })
   expect turned.steepest_slope().is_near(52.4, 0.1)
-}
-
-test "wood that pokes into the roller's side lifts it by more than the tolerance" {
-  (lifts, toy) = (motion([0.0, 16.0, 16.0, 16.0], :sudden, 24), Toy { ..bird, slope_limit: 60.0 })
-  expect ride(lifts, toy).lift_error(lifts, toy).is_near(0.24, 0.005)
 }
 
 test "with 3 samples, a line can pass much nearer to the axle than the radius" {
