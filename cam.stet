@@ -392,7 +392,7 @@ fn list_offenses(lifts: [F64], toy: Toy, radius: Int) -> List<Offense> {
 
 // Each test asks whether the sample is good, so that a NaN from an overflow offends too.
 fn offense_at(profile: Profile, outline: [Point], toy: Toy, sample: Size) -> Offense? {
-  require sample < profile.lifts.size
+  require sample < profile.lifts.size < outline.size
 
   claim if identical(outline, profile.outline()) {
     (result is none) == works_at(profile, toy, sample)

@@ -176,7 +176,7 @@ fn Profile.roller_bottom(self, sample: Size) -> F64 {
 // Lowers the roller onto the outline. It's meant to stop on the sample's own point, but the
 // straight lines cut across hollows, so other wood may stop it first.
 pub fn Profile.landing(self, outline: [Point], sample: Size) -> Landing {
-  require sample < @lifts.size
+  require sample < @lifts.size < outline.size
 
   claim every tolerance: F64 {
     @keeps_lift(result, sample, tolerance) == @lets_roller_down(outline, sample, tolerance)
@@ -184,12 +184,20 @@ pub fn Profile.landing(self, outline: [Point], sample: Size) -> Landing {
 
   top = Point { x: 0.0, y: 1.0 }.turned_clockwise(F64(sample) * @step())
   var highest = Landing { height: @center_height(sample), tangent: @heading(sample) }
+  var start = outline[0].with_top(top)
   for next in 1..outline.size {
-    (start, end) = (outline[next - 1].with_top(top), outline[next].with_top(top))
+    invariant identical(start, outline[next - 1].with_top(top))
+    invariant every tolerance: F64 {
+      @keeps_lift(highest, sample, tolerance)
+        == @lets_roller_down(outline[..next], sample, tolerance)
+    }
+
+    end = outline[next].with_top(top)
 
     // Landing on the sample's own point again would only add rounding.
     if next - 1 != sample { highest.rise_to(land_on_corner(start, @roller_radius)) }
     highest.rise_to(land_on_line(start, end, @roller_radius))
+    start = end
   }
 
   highest
