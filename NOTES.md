@@ -7,17 +7,29 @@
 4. **It turns in my box.** No point of an accepted outline is farther from the axle than the box's wall.
 5. **No wasted wood.** The radius is the smallest whole number of millimeters that passes, and I'm told that none fits only when none does.
 6. **A refusal doesn't spoil my drawing.** The outline array stays untouched, and if no size fits, I'm told every offending angle.
+7. **Easing keeps to my sketch.** The eased motion of an accepted cam is never farther from my sketch than my leeway, at any whole degree or mark.
+8. **A sketch's cam is like any other.** Its outline is just what `cut` gives for the eased lifts that I get back, so rules 1 to 5 hold for those lifts. No allowed reach gives a smaller radius, and I'm told that none fits only when none does.
+9. **A refused sketch leaves both of my arrays untouched.**
 
 ## Other rules
 - The angles are evenly spaced around one turn, and the roller slides straight up and down above the axle.
 - The slope limit applies to a fall as it does to a rise, so a snail cam, with its sudden drop, is refused.
 - The limits hold at the samples, and nothing is promised between them.
-- The lifts are taken as exact, and are never smoothed.
+- `cut` takes its lifts as exact, and never smooths them. Only `cut_sketch` eases a motion.
 - `min_radius` is only where the search starts, and is no promise of wood around the axle.
 - The box is one inside width, with the axle in the middle, and the caller allows for play. The cam has to turn all the way round in it, but the roller may stand above it.
 - A few thousand samples are plenty. More are accepted, and the time that they take is fine.
 - If no size fits, the offenses are those of the largest cam whose highest lift is inside the box. If even `min_radius` is too large for that, they're those of `min_radius`.
 - A slope equal to the limit passes. So do a roller that rests too high by exactly the tolerance, and an outline that just reaches the wall.
-- It takes at least three lifts, all finite. `min_radius` and `box_width` are whole millimeters, from 1 up.
+- `cut` takes at least three lifts, all finite. `min_radius` and `box_width` are whole millimeters, from 1 up.
 - The tolerance is at least 1e-9 mm and the roller's radius at most 1e6 mm. Beyond those, rounding would decide the answer.
-- If several arguments are bad, only the first that's found is named: the lifts, then the toy's fields in order, then the outline's size.
+- If several arguments are bad, only the first that's found is named. For `cut`, that's the lifts, then the toy's fields in order, then the outline's size. For `cut_sketch`, it's no marks, then each mark's angle, lift and leeway in turn, then the toy's fields, then room for 361 points, then for 360 lifts.
+
+## Other rules for a sketch
+- It has one or more marks, with no upper limit. Their angles rise, from 0 to below 360. A lift is within 1e6 mm of zero, and a leeway is from 0.001 to 1e6 mm. Of two marks that are out of order, the later is named.
+- The lift and the leeway run straight from mark to mark, and from the last round to the first.
+- A reach of k, from 0 to 45, replaces the lift at each whole degree by the mean of those within k degrees, where one that's j away weighs k + 1 − j.
+- A reach is allowed if its lifts, joined straight, are within the leeway at every whole degree and every mark. It may be allowed though a lesser one isn't, even 0.
+- Exactly the leeway passes. No margin is added for rounding, so a tie in numbers that a float can't hold, such as 0.1, may go either way.
+- The answer is the smallest radius of any allowed reach, and the least reach that gives it. The eased lifts are in the sketch's own heights, and the tolerance comes on top of the leeway.
+- If no reach is allowed, the marks that a reach of 0 misses are listed, in order. If no size fits, the radius and offenses are those of the widest allowed reach.
