@@ -1,6 +1,7 @@
 // Motions that the tests share.
 
 import math { tau }
+import ./sketch { Mark }
 
 // A smooth rise and fall of `height`, repeated `count` times in a turn.
 pub fn nods(samples: Size, count: Int, height: F64) -> List<F64> {
@@ -13,4 +14,18 @@ pub fn off_center_disc(samples: Size, disc: F64, offset: F64, roller: F64) -> Li
     turn = tau * F64(i) / F64(samples)
     ((disc + roller).powi(2) - (offset * turn.sin()).powi(2)).sqrt() - offset * turn.cos()
   })
+}
+
+// A mark for each (angle, lift), all with one leeway.
+pub fn ruled(poses: [(F64, F64)], leeway: F64) -> List<Mark> {
+  poses.map(((angle, lift)) => Mark { angle, lift, leeway })
+}
+
+// A mark for each (angle, lift, leeway).
+pub fn marked(poses: [(F64, F64, F64)]) -> List<Mark> {
+  poses.map(((angle, lift, leeway)) => Mark { angle, lift, leeway })
+}
+
+pub fn ruled_peck(leeway: F64) -> List<Mark> {
+  ruled([(0.0, 0.0), (90.0, 12.0), (150.0, 12.0), (240.0, 0.0)], leeway)
 }

@@ -1,0 +1,66 @@
+// A motion that's drawn as marks joined by straight lines, and how far it may be eased. It knows
+// nothing of cams.
+
+// A sketch is read at each whole degree.
+pub const degrees = 360
+pub const max_reach = 45
+
+pub type Degree = Int where 0 <= it < degrees
+
+// How many degrees to each side are blended into an eased lift.
+pub type Reach = Int where 0 <= it <= max_reach
+
+// The lift at each whole degree.
+pub type Motion = List<F64> where it.size == degrees
+
+// A pose in a sketch. The lift and the leeway change in a straight line from one mark to the next.
+pub data Mark {
+  // From 0 to below 360, and greater than that of the mark before.
+  angle: F64,
+
+  // From `-max_lift` to `max_lift`.
+  lift: F64,
+
+  // How far the motion may stray here, up or down. From `min_leeway` to `max_leeway`.
+  leeway: F64,
+}
+
+pub data Sketch { marks: [Mark] }
+  where marks.size >= 1 and every mark in marks { 0.0 <= mark.angle < 360.0 }
+
+// Replaces each whole degree's lift by a mean of those within `reach`, of which the nearer weigh
+// more.
+pub fn Sketch.eased(self, reach: Reach) -> Motion {
+  drawn: Motion = List.filled_by(degrees, degree => @read_at(degree).lift)
+  List.filled_by(degrees, degree => weighted_mean(drawn, degree, reach))
+}
+
+// Returns the mark that the sketch's lines pass through at a whole degree.
+pub fn Sketch.read_at(self, degree: Degree) -> Mark {
+  angle = F64(degree)
+  (first, last) = (@marks[0], @marks[@marks.size - 1])
+  next = @marks.partition_point(mark => mark.angle <= angle)
+  start = if next > 0 { @marks[next - 1] } else { Mark { ..last, angle: last.angle - 360.0 } }
+  end = if next < @marks.size { @marks[next] } else { Mark { ..first, angle: first.angle + 360.0 } }
+
+  // Dividing last keeps round numbers exact.
+  (along, span) = (angle - start.angle, end.angle - start.angle)
+  Mark {
+    angle,
+    lift: start.lift + (end.lift - start.lift) * along / span,
+    leeway: start.leeway + (end.leeway - start.leeway) * along / span,
+  }
+}
+
+fn weighted_mean(lifts: Motion, degree: Degree, reach: Reach) -> F64 {
+  // This adds up differences, so that a level stretch keeps its exact height.
+  here = lifts[degree]
+  var pull = 0.0
+  for away in 1..=reach {
+    (behind, ahead) = (lifts[(degree + degrees - away) % degrees], lifts[(degree + away) % degrees])
+    pull += F64(reach + 1 - away) * ((behind - here) + (ahead - here))
+  }
+
+  total_weight = (reach + 1) * (reach + 1)
+  here + pull / F64(total_weight)
+}
