@@ -29,3 +29,17 @@ pub fn marked(poses: [(F64, F64, F64)]) -> List<Mark> {
 pub fn ruled_peck(leeway: F64) -> List<Mark> {
   ruled([(0.0, 0.0), (90.0, 12.0), (150.0, 12.0), (240.0, 0.0)], leeway)
 }
+
+// README.md's two nods, with a mark at each whole degree whose lift is rounded to a pixel.
+pub fn traced_nods(pixel: F64, leeway: F64) -> List<Mark> {
+  lifts = nods(360, 2, 20.0)
+  List.filled_by(360, i => Mark { angle: F64(i), lift: (lifts[i] / pixel).round() * pixel, leeway })
+}
+
+pub fn tight_pose() -> List<Mark> {
+  marked([(150.0, 0.0, 2.0), (170.0, 4.0, 0.1), (210.0, 10.0, 3.0), (270.0, 6.0, 1.0)])
+}
+
+pub fn step_between_degrees() -> List<Mark> {
+  ruled([(0.0, 0.0), (100.25, 0.0), (100.75, 10.0), (200.0, 10.0)], 0.5)
+}

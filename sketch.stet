@@ -35,6 +35,25 @@ pub fn Sketch.eased(self, reach: Reach) -> Motion {
   List.filled_by(degrees, degree => weighted_mean(drawn, degree, reach))
 }
 
+// Returns true if the motion is within the leeway at every whole degree and every mark.
+pub fn Sketch.allows(self, lifts: Motion) -> Bool {
+  for degree in 0..degrees {
+    if not @read_at(degree).allows(lifts[degree]) { return false }
+  }
+
+  @marks.all(mark => mark.allows(lift_at(lifts, mark.angle)))
+}
+
+// Returns the position of each mark where the motion is outside the leeway.
+pub fn Sketch.marks_missed_by(self, lifts: Motion) -> List<Size> {
+  var missed = List<Size>()
+  for at, mark in @marks {
+    if not mark.allows(lift_at(lifts, mark.angle)) { missed.push(at) }
+  }
+
+  missed
+}
+
 // Returns the mark that the sketch's lines pass through at a whole degree.
 pub fn Sketch.read_at(self, degree: Degree) -> Mark {
   angle = F64(degree)
@@ -50,6 +69,17 @@ pub fn Sketch.read_at(self, degree: Degree) -> Mark {
     lift: start.lift + (end.lift - start.lift) * along / span,
     leeway: start.leeway + (end.leeway - start.leeway) * along / span,
   }
+}
+
+fn Mark.allows(self, lift: F64) -> Bool { (lift - @lift).abs() <= @leeway }
+
+// Returns the height at `angle` of the straight lines that join `lifts`.
+pub fn lift_at(lifts: Motion, angle: F64) -> F64 {
+  require 0.0 <= angle < 360.0
+
+  degree = angle.floor().to_int(0, degrees - 1) else never
+  (start, end) = (lifts[degree], lifts[(degree + 1) % degrees])
+  start + (end - start) * (angle - F64(degree))
 }
 
 fn weighted_mean(lifts: Motion, degree: Degree, reach: Reach) -> F64 {

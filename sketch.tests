@@ -1,4 +1,4 @@
-import ./motions { marked, ruled, ruled_peck }
+import ./motions { marked, ruled, ruled_peck, step_between_degrees, tight_pose, traced_nods }
 
 test "the lift and the leeway run straight between marks, and from the last round to the first" {
   marks = marked([(100.0, 0.0, 1.0), (140.0, 8.0, 5.0)])
@@ -32,4 +32,51 @@ test "easing spreads a spike by its weights, wrapping round" {
 test "one mark is a still bird, whose height no reach changes" {
   marks = ruled([(each(0.0, 77.3, 359.9), 0.1)], 1.0)
   expect Sketch { marks }.eased(each(0..=45)) == List.filled(360, 0.1)
+}
+
+fn numbers(first: Int, last: Int) -> List<Int> { List.filled_by(last + 1 - first, i => first + i) }
+
+fn allowed_reaches(marks: [Mark]) -> List<Int> {
+  sketch = Sketch { marks }
+  numbers(0, 45).filter(reach => sketch.allows(sketch.eased(reach)))
+}
+
+fn missed_marks(marks: [Mark]) -> List<Size> {
+  sketch = Sketch { marks }
+  sketch.marks_missed_by(sketch.eased(0))
+}
+
+test "the leeway limits the reach" {
+  expect allowed_reaches(ruled_peck(0.1)) == numbers(0, 3)
+  expect allowed_reaches(traced_nods(pixel: 1.0, leeway: 0.45)) == numbers(0, 6)
+}
+
+test "a reach may be allowed though lesser ones aren't" {
+  expect allowed_reaches(tight_pose()) == numbers(0, 11) + [44, 45]
+}
+
+// A reach of 3 takes 1.25 mm off a tip whose sides climb 1 mm in each degree.
+test "a motion may stray by exactly the leeway, up or down" {
+  tip = [(0.0, 0.0), (49.0, each(49.0, -49.0)), (98.0, 0.0)]
+  expect allowed_reaches(ruled(tip, 1.25)) == numbers(0, 3)
+  expect allowed_reaches(ruled(tip, 1.25 - F64.epsilon())) == numbers(0, 2)
+}
+
+test "the leeway holds at a whole degree that has no mark" {
+  marks = marked([(0.0, 0.0, 1.0), (180.0, 0.0, 3.0)])
+  var lifts = List.filled(360, 0.0)
+  lifts[270] = 2.0
+  expect Sketch { marks }.allows(lifts)
+  lifts[270] = 2.001
+  expect not Sketch { marks }.allows(lifts)
+}
+
+test "no reach can follow a step between two degrees" {
+  expect allowed_reaches(step_between_degrees()).is_empty()
+  expect missed_marks(step_between_degrees()) == [1, 2]
+}
+
+test "a mark past 359 degrees is compared with the line from there round to 0" {
+  marks = ruled([(0.0, 8.0), (359.0, 0.0), (359.25, 2.0), (359.5, 4.002)], 0.001)
+  expect missed_marks(marks) == [3]
 }
