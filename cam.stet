@@ -1,11 +1,14 @@
-// Turns a sampled motion into the outline of a cam for a roller follower. Lengths are in
-// millimeters, and angles are in degrees.
+// Turns a sampled or sketched motion into the outline of a cam for a roller follower. Lengths are
+// in millimeters, and angles are in degrees.
 
 // A panic would close the drawing program.
 must not panic
 
 import ./point { Point }
 import ./profile { Profile, headroom_only_shrinks, min_samples }
+import ./sketch { Mark, Motion, Reach, Sketch, degrees, max_reach }
+
+part cut_sketch
 
 // With a finer tolerance or a larger roller, a float's rounding would be taken for an undercut.
 export const min_tolerance = 1e-9
@@ -272,12 +275,17 @@ fn find_mistake(lifts: [F64], toy: Toy, outline_size: Size) -> BadInput? {
 
   if lifts.size < min_samples { return :too_few_lifts }
   if lifts.find_where(lift => not lift.is_finite()) is some(at) { return :lift_not_finite(at) }
+  if find_toy_mistake(toy) is some(mistake) { return mistake }
+  if outline_size <= lifts.size { return :outline_too_short }
+  none
+}
+
+fn find_toy_mistake(toy: Toy) -> BadInput? {
   if not 0.0 < toy.roller_radius <= max_roller_radius { return :roller_radius }
   if not 0.0 < toy.slope_limit < 90.0 { return :slope_limit }
   if not min_tolerance <= toy.tolerance < toy.roller_radius { return :tolerance }
   if toy.min_radius < 1 { return :min_radius }
   if toy.box_width < 1 { return :box_width }
-  if outline_size <= lifts.size { return :outline_too_short }
   none
 }
 

@@ -1,0 +1,176 @@
+// Cuts cams from sketches whose answers are known.
+
+import ../cam { BadSketchInput, SketchProblem, Toy, cut, cut_sketch }
+import ../motions { marked, ruled, ruled_peck, step_between_degrees, tight_pose, traced_nods }
+import ../point { Point }
+import ../sketch { Mark }
+
+const bird = Toy {
+  roller_radius: 5.0,
+  slope_limit: 30.0,
+  tolerance: 0.2,
+  min_radius: 8,
+  box_width: 151,
+}
+
+const old_point = Point { x: 123.0, y: -456.0 }
+const old_lift = 789.0
+
+data Drawing { radius: Int, reach: Int, lifts: List<F64> }
+
+// Also checks what every call has to leave in the two arrays.
+fn draw(
+  marks: [Mark],
+  toy: Toy = bird,
+  outline_size: Size = 363,
+  lifts_size: Size = 363,
+) -> Drawing {
+  var outline = List.filled(outline_size, old_point), lifts = List.filled(lifts_size, old_lift)
+  made = cut_sketch(marks, toy, edit outline, edit lifts) catch problem {
+    expect outline.all(point => point == old_point) and lifts.all(lift => lift == old_lift)
+    fail problem
+  }
+
+  var expected = List.filled(outline_size, old_point)
+  expect cut(lifts[..360], toy, edit expected) == made.radius
+  expect outline == expected and lifts[360..].all(lift => lift == old_lift)
+  Drawing { radius: made.radius, reach: made.reach, lifts: lifts[..360] }
+}
+
+fn Drawing.choice(self) -> (Int, Int) { (@radius, @reach) }
+
+fn Drawing.has_lift(self, degree: Size, lift: F64) -> Bool { (@lifts[degree] - lift).abs() <= 5e-5 }
+
+test "a ruled peck gets a smaller cam once its corners are eased" {
+  drawing = draw(ruled_peck(0.1))
+  expect drawing.choice() == (9, 3)
+  expect drawing.has_lift(0, 0.0833) and drawing.has_lift(45, 6.0) and drawing.has_lift(90, 11.9167)
+  expect draw(ruled_peck(0.01)).choice() == (33, 0)
+}
+
+test "of the reaches that give the smallest radius, the least is chosen" {
+  expect draw(ruled_peck(0.5)).choice() == (8, 4)
+}
+
+test "a tracing's pixels are eased away" {
+  expect draw(traced_nods(pixel: 0.1, leeway: 0.1)).choice() == (22, 3)
+}
+
+// A reach of 6 is allowed too, but needs 24 mm.
+test "the widest reach doesn't always give the smallest cam" {
+  expect draw(traced_nods(pixel: 1.0, leeway: 0.45)).choice() == (23, 5)
+}
+
+test "a tight leeway at the tips keeps two quick pecks sharp" {
+  poses = [(0.0, 0.0), (40.0, 8.0), (80.0, 0.0), (180.0, 0.0), (220.0, 8.0), (260.0, 0.0)]
+  var marks = ruled(poses, 1.0)
+  loose = draw(marks)
+  expect loose.choice() == (13, 12) and loose.has_lift(40, 7.1385)
+
+  for tip in [1, 4] { marks[tip].leeway = 0.2 }
+  tight = draw(marks)
+  expect tight.choice() == (37, 2) and tight.has_lift(40, 7.8222)
+}
+
+test "a reach is found beyond those that miss a tight pose" {
+  drawing = draw(tight_pose())
+  expect drawing.choice() == (8, 44)
+  expect drawing.has_lift(0, 3.75) and drawing.has_lift(170, 3.9119)
+}
+
+test "marks may be between whole degrees" {
+  drawing = draw(ruled([(22.5, 0.0), (200.5, 10.0), (292.5, 9.0)], 0.3))
+  expect drawing.choice() == (8, 3)
+  expect drawing.has_lift(0, 2.25) and drawing.has_lift(22, 0.1183)
+}
+
+test "one mark is a still bird, at its own height" {
+  drawing = draw(marked([(77.0, -3.0, 0.001)]))
+  expect drawing.choice() == (8, 0) and drawing.lifts == List.filled(360, -3.0)
+}
+
+test "if no size fits a quick drop, the widest reach's offenses are listed" {
+  drop = [(0.0, 0.0), (340.0, 12.0)]
+  toy = Toy { ..bird, box_width: 121 }
+  expect draw(ruled(drop, 3.0), toy).choice() == (23, 28)
+
+  drawing = draw(ruled(drop, 1.0), toy) catch SketchProblem.no_fit(widest) {
+    offenses = widest.misfit.offenses
+    expect widest.reach == 8 and widest.misfit.radius == 48
+    expect offenses.map(offense => offense.angle) == [349.0, 350.0, 351.0, 352.0, 353.0, 354.0]
+    expect offenses.all(offense => offense.jams and not (offense.is_undercut or offense.hits_box))
+    expect (offenses[3].slope - 30.85).abs() <= 0.005
+    return
+  }
+
+  panic("a radius of {drawing.radius} fits")
+}
+
+test "if no reach is allowed, the marks that are missed are listed" {
+  expect draw(step_between_degrees()) fails SketchProblem.no_reach([1, 2])
+}
+
+test "the widest box doesn't slow the search or overflow" {
+  widest = Toy { ..bird, box_width: Int.max_value() }
+  expect draw(ruled_peck(0.1), widest).choice() == (9, 3)
+  too_large = Toy { ..widest, min_radius: Int.max_value() }
+  expect draw(ruled_peck(0.1), too_large) fails SketchProblem.no_fit(_)
+}
+
+fn mistake_in(
+  marks: [Mark],
+  toy: Toy = bird,
+  outline_size: Size = 361,
+  lifts_size: Size = 360,
+) -> BadSketchInput? {
+  _ = draw(marks, toy, outline_size, lifts_size) catch SketchProblem.bad_input(mistake) {
+    return mistake
+  }
+
+  none
+}
+
+test "an angle has to be within the turn, and past the one before" {
+  angle = each(360.0, -1e-300, F64.nan(), F64.infinity())
+  expect mistake_in(marked([(angle, 0.0, 1.0)])) == :angle(0)
+  expect mistake_in(marked([(0.0, 0.0, 1.0), (angle, 0.0, 1.0)])) == :angle(1)
+  expect mistake_in(marked([(90.0, 0.0, 1.0), (each(90.0, 89.0), 5.0, 0.0)])) == :angle(1)
+}
+
+test "a lift may reach a million millimeters, and no further" {
+  side = each(-1.0, 1.0)
+  expect mistake_in(marked([(0.0, side * 1e6, 1.0)])) is none
+  expect mistake_in(marked([(0.0, side * each(1000000.001, F64.nan()), 1.0)])) == :lift(0)
+}
+
+test "a leeway may reach either end of its range, and no further" {
+  for leeway in [0.001, 1e6] { expect mistake_in(marked([(0.0, 0.0, leeway)])) is none }
+  for leeway in [0.000999, -1.0, 1000000.001, F64.nan()] {
+    expect mistake_in(marked([(0.0, 0.0, leeway)])) == :leeway(0)
+  }
+}
+
+test "the outline's room is named before the lifts'" {
+  expect mistake_in(ruled_peck(0.1), bird, 360, 359) == :outline_too_short
+  expect mistake_in(ruled_peck(0.1), bird, 361, 359) == :lifts_too_short
+  expect mistake_in(ruled_peck(0.1), bird, 361, 360) is none
+}
+
+test "as each bad argument is mended, the next one is named" {
+  var toy = Toy { ..bird, slope_limit: 90.0, box_width: 0 }
+  expect mistake_in([], toy, 0, 0) == :no_marks
+  var marks = marked([(-1.0, 2e6, 0.0), (400.0, 0.0, 1.0)])
+  expect mistake_in(marks, toy, 0, 0) == :angle(0)
+  marks[0].angle = 0.0
+  expect mistake_in(marks, toy, 0, 0) == :lift(0)
+  marks[0].lift = 0.0
+  expect mistake_in(marks, toy) == :leeway(0)
+  marks[0].leeway = 1.0
+  expect mistake_in(marks, toy, 0, 0) == :angle(1)
+  marks[1].angle = 40.0
+  expect mistake_in(marks, toy, 0, 0) == :toy(:slope_limit)
+  toy.slope_limit = 30.0
+  expect mistake_in(marks, toy, 0, 0) == :toy(:box_width)
+  toy.box_width = 151
+  expect mistake_in(marks, toy, 0, 0) == :outline_too_short
+}
