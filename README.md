@@ -1,6 +1,6 @@
 # cam
 
-A library for C that turns a wooden toy's motion into the outline of a cam. You give it the roller's lift at evenly spaced angles. It finds the smallest cam that won't jam, that the roller can follow and that turns in your box, and fills your array with the outline. If there isn't one, it lists the offending angles and leaves the array alone.
+A library for C that turns a wooden toy's motion into the outline of a cam. You give it the roller's lift at evenly spaced angles. It finds the smallest cam that won't jam, that the roller can follow and that turns in your box, and fills your array with the outline. If there isn't one, it lists the offending angles and leaves the array alone. A second call starts from a sketch, which it fills in and smooths as far as you permit.
 
 Lengths are in millimeters, and angles are in degrees.
 
@@ -57,6 +57,62 @@ The cam is only checked at the samples, so use plenty. 360 is a good number. Pas
 
 A call usually takes about 2 ms for 360 samples, 0.1 s for 3,600 and 11 s for 36,000, since each roller position is compared with the whole outline. Each radius is tried in turn, and one that only fails for wood in the roller's way can cost that much again, so a tolerance of 0.001 has taken 17 s for 3,600 samples. Give the box's real width, which ends a hopeless search.
 
+## Cut from a sketch
+`cam_cut` takes every corner and pixel as exact. `cam_cut_sketch` takes a few poses, or a tracing, and rounds them off if that gives a smaller cam. This peck would need a radius of 33 mm as it's drawn.
+
+```c
+#include <stdio.h>
+#include "cam.h"
+
+int main(void) {
+  // Each is an angle, a lift and a leeway. The angles rise, from 0 to below 360.
+  cam_Mark marks[] = {{0, 0, 0.1}, {90, 12, 0.1}, {150, 12, 0.1}, {240, 0, 0.1}};
+  cam_Toy toy = {.roller_radius = 5, .slope_limit = 30, .tolerance = 0.2, .min_radius = 8, .box_width = 151};
+
+  cam_Point outline[361];
+  double lifts[360];  // The eased lift at each whole degree, to draw over the sketch.
+  cam_EasedCamOrSketchProblem result = cam_cut_sketch(
+      (cam_MarkSlice){marks, 4}, &toy, (cam_MutablePointSlice){outline, 361}, (cam_MutableF64Slice){lifts, 360});
+  if (result.kind == cam_EasedCamOrSketchProblem_ok) {
+    // Radius 9 mm, reach 3, lift 11.9167 at 90 degrees
+    printf("Radius %lld mm, reach %lld, lift %.4f at 90 degrees\n",
+           (long long)result.ok.radius, (long long)result.ok.reach, lifts[90]);
+    return 0;
+  }
+
+  if (result.failed.kind == cam_SketchProblem_no_fit) {
+    cam_OffenseList offenses = result.failed.no_fit.misfit.offenses;
+    for (size_t i = 0; i < offenses.size; i++) printf("Trouble at %g degrees\n", offenses.data[i].angle);
+  } else if (result.failed.kind == cam_SketchProblem_no_reach) {
+    cam_IntList missed = result.failed.no_reach;
+    for (size_t i = 0; i < missed.size; i++) printf("Can't meet mark %lld\n", (long long)missed.data[i]);
+  } else {
+    printf("Bad argument: cam_BadSketchInput %d\n", result.failed.bad_input.kind);
+  }
+  cam_drop_SketchProblem(&result.failed);
+  return 1;
+}
+```
+
+The lift and the leeway run straight from each mark to the next, and from the last round to the first. The sketch is read at each whole degree. Easing with a *reach* of k, from 0 to 45, replaces each of those lifts by the mean of those within k degrees, where one that's j away weighs k + 1 − j. A reach is *allowed* if its lifts, joined straight, are within the leeway at every whole degree and every mark.
+
+You get the smallest radius that passes with any allowed reach, and the least reach that gives it. The outline is just what `cam_cut` gives for the eased lifts, so the radius is at the lowest of them. A refusal leaves both arrays alone:
+
+| Refusal | What you're told |
+|-|-|
+| `bad_input` | The first bad argument, with the mark's position, counted from 0, or the toy's field. |
+| `no_reach` | No reach is allowed. It lists the marks that a reach of 0 misses, which are corners between whole degrees. Move them to whole degrees, or give them more leeway. |
+| `no_fit` | No size fits. It gives the widest allowed reach, with the radius and offenses that `cam_cut` gives for its lifts. |
+
+An ordinary sketch takes 1 to 20 ms.
+
+### Choosing a leeway
+The leeway is how far the motion may stray from your sketch, up or down, from 0.001 mm to a million. The tolerance comes on top, so at a whole degree the bird may sit too low by the leeway, or too high by both together.
+
+- **Give as much as you wouldn't notice.** More never makes the cam larger, and a wider reach is only used if it saves wood. The peck above gets a radius of 33 mm with a leeway of 0.01, 9 with 0.1, and 8 with 0.5.
+- **For a tracing, start with the height of one pixel.** The two nods above, traced in steps of 0.1 mm, get their 22 mm back with a leeway of 0.1.
+- **Be tight only at the poses that matter.** One reach serves the whole turn, so a tight leeway at one sharp corner keeps all the others sharp too. Two quick pecks of 8 mm, each 80 degrees wide, get 13 mm with a leeway of 1, but 37 if it's 0.2 at their tips.
+
 ## When a size passes
 A size passes if every sample is free of these. An offense says which of them it has.
 
@@ -68,10 +124,10 @@ A size passes if every sample is free of these. An offense says which of them it
 
 ## Where the promises stop
 - **Nothing is promised between samples.** There the roller rides on straight lines, and can stray from the motion and climb more steeply than the limit. With the 360 samples above, it stays within 0.003 mm and reaches 29.7 degrees. With 24 samples of the same motion, it strays by 0.62 mm and reaches 34 degrees, though the limit is 30. With three, a still bird gets a triangle, which reaches 52 degrees at a radius of 30 mm.
-- **The lifts are taken as exact.** The two nods above need a radius of 22 mm, but 38 if their lifts are rounded to 0.1 mm, and 118 if to whole millimeters.
+- **`cam_cut` takes the lifts as exact.** The two nods above need a radius of 22 mm, but 38 if their lifts are rounded to 0.1 mm, and 118 if to whole millimeters.
 - **The radius isn't a promise of wood around the axle.** With the three lifts 0, 15 and 0, a line of an 8 mm cam passes 2.5 mm from it.
 - **The box only has to hold the outline.** No room is left for play, and a point at the wall may be over it by a float's rounding. The outline can also bulge past the highest lift: by 0.00004 mm at each end of a 15 mm rest at the top. So that cam, whose radius is 15 mm, needs a box of 61 and not 60.
-- **Rounding can decide the answer** for a cam that's many meters across, if the tolerance is near its finest.
+- **Rounding can decide the answer** for a cam that's many meters across, if the tolerance is near its finest. It can also decide whether a reach is allowed, if that strays by exactly a leeway such as 0.1, which a float can't hold.
 
 ## What's proved
 These hold for every input. Slopes, bends, heights and distances here are as the library works them out, in floating point. The claims use the same formulas as the code, so a wrong formula would leave them all true.
@@ -92,4 +148,4 @@ These hold for every input. Slopes, bends, heights and distances here are as the
   - a plain version finds the same radius and outline, or the same offenses, slopes and reasons.
 - That rounding doesn't spoil a still bird's disc, for rollers, tolerances and slope limits of any size that's accepted, and radii of up to 100 mm.
 - The figures in "Where the promises stop", which are measured on those examples alone.
-- The C interface, the demo and the example above, which test/hosts.sh builds and runs.
+- The C interface, the demo and the examples above, which test/hosts.sh builds and runs.

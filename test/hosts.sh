@@ -1,14 +1,15 @@
 #!/bin/sh
 set -eu
 
-# Builds the library for C, and runs its C tests, the demo and README.md's example. It runs in the
+# Builds the library for C, and runs its C tests, the demo and README.md's examples. It runs in the
 # package's folder.
 stet build --lib c cam.stet -o dist/c
-for program in test_cam bird; do
+for program in test_cam test_sketch bird; do
   cc -O2 -Wall -Wextra -Werror -Idist/c "hosts/c/$program.c" dist/c/libcam.a -pthread -lm -o "dist/$program"
 done
 
 dist/test_cam
+dist/test_sketch
 
 dist/bird 100 > dist/cam.svg
 grep -q 'Radius 14 mm' dist/cam.svg  # By the textbook's formula, the bow needs 13.24.
@@ -36,7 +37,14 @@ dist/bird 100 >&- 2> dist/error.txt || status=$?
 test "$status" -eq 1
 grep -q "Can't write the drawing" dist/error.txt
 
-# README.md's example is what callers copy.
-sed -n '/^```c$/,/^```$/p' README.md | sed '/^```/d' > dist/example.c
-cc -Wall -Wextra -Werror -Idist/c dist/example.c dist/c/libcam.a -pthread -lm -o dist/example
+# README.md's examples are what callers copy. This builds the one that's under a heading.
+build_example() {
+  sed -n "/^## $1\$/,/^## /p" README.md | sed -n '/^```c$/,/^```$/p' | sed '/^```/d' > dist/example.c
+  cc -Wall -Wextra -Werror -Idist/c dist/example.c dist/c/libcam.a -pthread -lm -o dist/example
+}
+
+build_example 'Call it'
 test "$(dist/example)" = 'Radius 22 mm'
+
+build_example 'Cut from a sketch'
+test "$(dist/example)" = 'Radius 9 mm, reach 3, lift 11.9167 at 90 degrees'

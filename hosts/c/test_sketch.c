@@ -1,0 +1,129 @@
+// Tests cam_cut_sketch through the header, as the drawing program sees it.
+#include <math.h>
+#include <stdio.h>
+#include <stdlib.h>
+#include <string.h>
+#include <time.h>
+#include "cam.h"
+
+#define EXPECT(condition) \
+  do { if (!(condition)) { fprintf(stderr, "line %d: %s\n", __LINE__, #condition); exit(1); } } while (0)
+
+enum { ROOM = 400, MANY_MARKS = 1000000, OLD_BYTE = 0xA5 };
+
+static const cam_Toy bird = {
+  .roller_radius = 5, .slope_limit = 30, .tolerance = 0.2, .min_radius = 8, .box_width = 151,
+};
+static const cam_Mark peck[] = {{0, 0, 0.1}, {90, 12, 0.1}, {150, 12, 0.1}, {240, 0, 0.1}};
+static cam_Point outline[ROOM];
+static double lifts[ROOM];
+
+typedef cam_EasedCamOrSketchProblem Result;
+
+static Result cut(const cam_Mark *marks, size_t count, cam_Toy toy, size_t outline_size, size_t lifts_size) {
+  memset(outline, OLD_BYTE, sizeof outline);
+  memset(lifts, OLD_BYTE, sizeof lifts);
+  return cam_cut_sketch((cam_MarkSlice){marks, count}, &toy, (cam_MutablePointSlice){outline, outline_size},
+                        (cam_MutableF64Slice){lifts, lifts_size});
+}
+
+static bool is_old(const void *start, const void *end) {
+  for (const unsigned char *byte = start; byte != end; byte++) {
+    if (*byte != OLD_BYTE) return false;
+  }
+  return true;
+}
+
+static bool are_untouched_from(size_t point, size_t lift) {
+  return is_old(outline + point, outline + ROOM) && is_old(lifts + lift, lifts + ROOM);
+}
+
+static bool is_accepted(Result result, int64_t radius, int64_t reach) {
+  return result.kind == cam_EasedCamOrSketchProblem_ok && result.ok.radius == radius &&
+         result.ok.reach == reach && are_untouched_from(361, 360);
+}
+
+static bool is_refused(Result result, int problem) {
+  return result.kind == cam_EasedCamOrSketchProblem_failed && result.failed.kind == problem &&
+         are_untouched_from(0, 0);
+}
+
+static void test_accepted(void) {
+  EXPECT(is_accepted(cut(peck, 4, bird, ROOM, ROOM), 9, 3));
+  EXPECT(fabs(lifts[0] - 0.0833) < 5e-5 && fabs(lifts[90] - 11.9167) < 5e-5);
+
+  cam_Point expected[361];
+  cam_IntOrProblem first = cam_cut((cam_F64Slice){lifts, 360}, &bird, (cam_MutablePointSlice){expected, 361});
+  EXPECT(first.kind == cam_IntOrProblem_ok && first.ok == 9);
+  EXPECT(memcmp(outline, expected, sizeof expected) == 0);
+}
+
+static void test_no_fit(void) {
+  cam_Mark drop[] = {{0, 0, 1}, {340, 12, 1}};
+  cam_Toy toy = bird;
+  toy.box_width = 121;
+  Result result = cut(drop, 2, toy, 361, 360);
+  EXPECT(is_refused(result, cam_SketchProblem_no_fit));
+
+  cam_EasedMisfit widest = result.failed.no_fit;
+  EXPECT(widest.reach == 8 && widest.misfit.radius == 48 && widest.misfit.offenses.size == 6);
+  for (int i = 0; i < 6; i++) EXPECT(widest.misfit.offenses.data[i].angle == 349 + i);
+  cam_drop_SketchProblem(&result.failed);
+}
+
+static void test_no_reach(void) {
+  cam_Mark step[] = {{0, 0, 0.5}, {100.25, 0, 0.5}, {100.75, 10, 0.5}, {200, 10, 0.5}};
+  Result result = cut(step, 4, bird, 361, 360);
+  EXPECT(is_refused(result, cam_SketchProblem_no_reach));
+
+  cam_IntList missed = result.failed.no_reach;
+  EXPECT(missed.size == 2 && missed.data[0] == 1 && missed.data[1] == 2);
+  cam_drop_SketchProblem(&result.failed);
+}
+
+static cam_BadSketchInput mistake_in(Result result) {
+  EXPECT(is_refused(result, cam_SketchProblem_bad_input));
+  return result.failed.bad_input;
+}
+
+static void test_bad_input(void) {
+  EXPECT(mistake_in(cut(NULL, 0, bird, 361, 360)).kind == cam_BadSketchInput_no_marks);
+  EXPECT(mistake_in(cut(peck, 4, bird, 360, 359)).kind == cam_BadSketchInput_outline_too_short);
+  EXPECT(mistake_in(cut(peck, 4, bird, 361, 359)).kind == cam_BadSketchInput_lifts_too_short);
+
+  cam_Mark exact[] = {{0, cam_max_lift, cam_max_leeway}, {90, 0, cam_min_leeway / 2}};
+  cam_BadSketchInput mistake = mistake_in(cut(exact, 2, bird, 361, 360));
+  EXPECT(mistake.kind == cam_BadSketchInput_leeway && mistake.leeway == 1);
+
+  mistake = mistake_in(cut(peck, 4, (cam_Toy){0}, 361, 360));
+  EXPECT(mistake.kind == cam_BadSketchInput_toy && mistake.toy.kind == cam_BadInput_roller_radius);
+}
+
+// Every reach is tried at every radius, and only fails near the end of the turn.
+static void test_a_full_search_is_quick(void) {
+  cam_Mark snail[] = {{0, 0, 100}, {313, 50, 100}, {314, 0, 100}};
+  clock_t start = clock();
+  Result result = cut(snail, 3, bird, 361, 360);
+  EXPECT(clock() - start < CLOCKS_PER_SEC / 2);
+  EXPECT(is_refused(result, cam_SketchProblem_no_fit) && result.failed.no_fit.reach == 45);
+  cam_drop_SketchProblem(&result.failed);
+}
+
+// More marks along the peck's lines don't change its cam.
+static void test_many_marks(void) {
+  static cam_Mark marks[MANY_MARKS];
+  for (int i = 0; i < MANY_MARKS; i++) {
+    double angle = 360.0 * i / MANY_MARKS;
+    marks[i] = (cam_Mark){angle, fmax(0, fmin(12, fmin(angle, 240 - angle) * 12 / 90)), 0.1};
+  }
+  EXPECT(is_accepted(cut(marks, MANY_MARKS, bird, 361, 360), 9, 3));
+}
+
+int main(void) {
+  test_accepted();
+  test_no_fit();
+  test_no_reach();
+  test_bad_input();
+  test_a_full_search_is_quick();
+  test_many_marks();
+}
