@@ -1,6 +1,7 @@
-// Cuts cams from sketches whose answers are known.
+// Cuts cams from sketches whose answers are known, and then from generated ones.
 
-import ../cam { BadSketchInput, SketchProblem, Toy, cut, cut_sketch }
+import random
+import ../cam { BadSketchInput, EasedMisfit, Offense, SketchProblem, Toy, cut, cut_sketch }
 import ../motions { marked, ruled, ruled_peck, step_between_degrees, tight_pose, traced_nods }
 import ../point { Point }
 import ../sketch { Mark }
@@ -173,4 +174,158 @@ test "as each bad argument is mended, the next one is named" {
   expect mistake_in(marks, toy, 0, 0) == :toy(:box_width)
   toy.box_width = 151
   expect mistake_in(marks, toy, 0, 0) == :outline_too_short
+}
+
+// A plain version of the rules, which shares only `cut` with the library's.
+
+// Returns the height at `angle` of the straight lines that join some (angle, height) corners.
+fn joined(corners: [(F64, F64)], angle: F64) -> F64 {
+  (start, start_height) = corners.min_by(corner => (angle - corner.0).floor_mod(360.0)) else never
+  (end, end_height) = corners.min_by(corner => (corner.0 - angle).floor_mod(360.0)) else never
+  if start == end { return start_height }
+
+  share = (angle - start).floor_mod(360.0) / (end - start).floor_mod(360.0)
+  (1.0 - share) * start_height + share * end_height
+}
+
+fn plainly_read(marks: [Mark]) -> List<Mark> {
+  lifts = marks.map(mark => (mark.angle, mark.lift))
+  leeways = marks.map(mark => (mark.angle, mark.leeway))
+  List.filled_by(360, degree => {
+    angle = F64(degree)
+    Mark { angle, lift: joined(lifts, angle), leeway: joined(leeways, angle) }
+  })
+}
+
+fn plainly_eased(readings: [Mark], reach: Int) -> List<F64> {
+  List.filled_by(360, degree => {
+    var total = 0.0, weights = 0.0
+    for away in -reach..=reach {
+      weight = F64(reach + 1 - away.abs())
+      total += weight * readings[(degree + away).floor_mod(360)].lift
+      weights += weight
+    }
+
+    total / weights
+  })
+}
+
+fn plainly_missed(marks: [Mark], lifts: [F64]) -> List<Int> {
+  corners = List.filled_by(360, degree => (F64(degree), lifts[degree]))
+  List
+    .filled_by(marks.size, at => at)
+    .filter(at => (joined(corners, marks[at].angle) - marks[at].lift).abs() > marks[at].leeway)
+}
+
+// What `cut` makes of one allowed reach.
+data Trial { reach: Int, lifts: List<F64>, radius: Int, offenses: List<Offense> }
+
+fn try_each_reach(marks: [Mark], toy: Toy) -> List<Trial> {
+  readings = plainly_read(marks)
+  var trials = List<Trial>(), outline = List.filled(361, old_point)
+  for reach in 0..=45 {
+    lifts = plainly_eased(readings, reach)
+    strays = List.filled_by(360, i => (lifts[i] - readings[i].lift).abs() > readings[i].leeway)
+    if strays.has(true) or not plainly_missed(marks, lifts).is_empty() { continue }
+
+    radius = cut(lifts, toy, edit outline) catch :no_fit(misfit) {
+      trials.push(Trial { reach, lifts, radius: misfit.radius, offenses: misfit.offenses })
+      continue
+    }
+
+    trials.push(Trial { reach, lifts, radius, offenses: [] })
+  }
+
+  trials
+}
+
+fn expect_same_misfit(widest: EasedMisfit, trial: Trial) {
+  expect (widest.reach, widest.misfit.radius) == (trial.reach, trial.radius)
+  expect widest.misfit.offenses.size == trial.offenses.size
+  for i, offense in widest.misfit.offenses {
+    expect offense.slope.is_near(trial.offenses[i].slope, 1e-7)
+    expect offense == Offense { ..trial.offenses[i], slope: offense.slope }
+  }
+}
+
+type Outcome = as_drawn | eased | out_of_reach | too_large
+
+fn compare_with_plain_version(marks: [Mark], toy: Toy) -> Outcome {
+  trials = try_each_reach(marks, toy)
+  passed = trials.filter(trial => trial.offenses.is_empty())
+  drawing = draw(marks, toy) catch SketchProblem(problem) {
+    expect passed.is_empty()
+    if problem is :no_fit(widest) {
+      expect_same_misfit(widest, trials.last() else panic("no reach is allowed"))
+      return :too_large
+    }
+
+    missed = plainly_missed(marks, plainly_eased(plainly_read(marks), 0))
+    expect trials.is_empty() and not missed.is_empty()
+    expect problem is :no_reach(listed) and listed == missed
+    return :out_of_reach
+  }
+
+  best = passed.min_by(trial => (trial.radius, trial.reach)) else panic("no size fits")
+  expect drawing.choice() == (best.radius, best.reach)
+  for degree, lift in best.lifts { expect (drawing.lifts[degree] - lift).abs() <= 1e-9 }
+  if best.reach == 0 { :as_drawn } else { :eased }
+}
+
+// Up to eight marks, each with its own leeway. About half of them are on whole degrees.
+fn any_marks(edit rng: random.Rng) -> List<Mark> {
+  var angles = List.filled_by(1 + rng.below(8), _ => {
+    if rng.below(2) == 0 { F64(rng.below(360)) } else { 360.0 * rng.float() }
+  })
+
+  angles.sort_by(angle => angle)
+  angles.dedup()
+  (lowest, rise) = (200.0 * rng.float() - 100.0, 25.0 * rng.float())
+  most_leeway = F64(10).pow(3.0 * rng.float() - 2.0)
+  angles.map(angle => Mark {
+    angle,
+    lift: lowest + rise * rng.float(),
+    leeway: 0.001 + most_leeway * rng.float(),
+  })
+}
+
+fn any_toy(edit rng: random.Rng) -> Toy {
+  Toy {
+    roller_radius: 1.0 + 14.0 * rng.float(),
+    slope_limit: 20.0 + 50.0 * rng.float(),
+    tolerance: 0.05 + 0.5 * rng.float(),
+    min_radius: 1 + rng.below(20),
+    box_width: 20 + rng.below(160),
+  }
+}
+
+test "a plain version gives the same answer" (seed: u64) {
+  var rng = random.new(seed)
+  _ = compare_with_plain_version(any_marks(edit rng), any_toy(edit rng))
+}
+
+test "so it does for each kind of answer" {
+  var rng = random.new(1)
+  outcomes =
+    List.filled_by(80, _ => compare_with_plain_version(any_marks(edit rng), any_toy(edit rng)))
+  for kind in Outcome.all { expect outcomes.count(outcome => outcome == kind) >= 5 }
+}
+
+test "so it does for a tracing with a mark at each degree" {
+  expect compare_with_plain_version(traced_nods(pixel: 1.0, leeway: 0.45), bird) == :eased
+}
+
+// Easing lowers the tip, so the lesser reaches run out of room while the wider ones still grow.
+test "a cam may fit a box that's too small for the sketch as it's drawn" {
+  marks = ruled([(0.0, 0.0), (40.0, 8.0), (80.0, 0.0)], 3.0)
+  toy = Toy { ..bird, min_radius: 1, box_width: 25 }
+  expect compare_with_plain_version(marks, toy) == :eased
+  expect 2 * (draw(marks, toy).radius + 8) > toy.box_width
+}
+
+// A reach of 0 passes under mark 2, and the hill beyond it draws a wider one up.
+test "a wider reach may meet a mark that a reach of 0 misses" {
+  bump = marked([(0.0, 0.0, 5.0), (100.0, 0.0, 5.0), (100.5, 0.3, 0.05), (101.0, 0.0, 5.0)])
+  expect draw(bump) fails SketchProblem.no_reach([2])
+  expect compare_with_plain_version(bump + marked([(200.0, 10.0, 5.0)]), bird) == :eased
 }
