@@ -161,9 +161,11 @@ export fn cut(lifts: [F64], toy: Toy, edit outline: [Point]) -> Int fails Proble
 }
 
 spec fn is_sound(lifts: [F64], toy: Toy, outline_size: Int) -> Bool {
-  3 <= lifts.size < outline_size
-    and every lift in lifts { lift.is_finite() }
-    and 1e-9 <= toy.tolerance < toy.roller_radius <= 1e6
+  3 <= lifts.size < outline_size and every lift in lifts { lift.is_finite() } and is_sound_toy(toy)
+}
+
+spec fn is_sound_toy(toy: Toy) -> Bool {
+  1e-9 <= toy.tolerance < toy.roller_radius <= 1e6
     and 0.0 < toy.slope_limit < 90.0
     and toy.min_radius >= 1
     and toy.box_width >= 1

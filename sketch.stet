@@ -25,8 +25,14 @@ pub data Mark {
   leeway: F64,
 }
 
-pub data Sketch { marks: [Mark] }
-  where marks.size >= 1 and every mark in marks { 0.0 <= mark.angle < 360.0 }
+pub type Sketch { pub readonly marks: [Mark] }
+  claim @marks.size >= 1 and every mark in @marks { 0.0 <= mark.angle < 360.0 }
+
+pub fn Sketch.new(marks: [Mark]) -> Sketch {
+  proved require marks.size >= 1 and every mark in marks { 0.0 <= mark.angle < 360.0 }
+
+  Sketch { marks }
+}
 
 // Replaces each whole degree's lift by a mean of those within `reach`, of which the nearer weigh
 // more.
@@ -77,7 +83,7 @@ fn Mark.allows(self, lift: F64) -> Bool { (lift - @lift).abs() <= @leeway }
 pub fn lift_at(lifts: Motion, angle: F64) -> F64 {
   require 0.0 <= angle < 360.0
 
-  degree = angle.floor().to_int(0, degrees - 1) else never
+  degree = angle.to_int(0, degrees - 1) else never
   (start, end) = (lifts[degree], lifts[(degree + 1) % degrees])
   start + (end - start) * (angle - F64(degree))
 }
