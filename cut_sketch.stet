@@ -46,6 +46,60 @@ pub type SketchProblem = bad_input(BadSketchInput) | no_reach(List<Size>) | no_f
 // and in the marks' own heights. They're only changed if the call succeeds.
 export fn cut_sketch(marks: [Mark], toy: Toy, edit outline: [Point], edit lifts: [F64]) -> EasedCam
     fails SketchProblem {
+  // The lifts are those of the reach that's named, and never stray by more than the leeway.
+  claim if succeeds {
+    identical(lifts[..360], Sketch.new(marks).eased_lifts(result.reach))
+  }
+
+  claim if succeeds { Sketch.new(marks).is_followed_by(lifts[..360]) }
+
+  // The radius and the outline are what `cut` is proved to give for those lifts.
+  claim if succeeds {
+    result.radius >= toy.min_radius
+      and works(lifts[..360], toy, result.radius)
+      and needs_at_least(lifts[..360], toy, result.radius)
+      and identical(
+        outline[..361],
+        Profile.new(lifts[..360], result.radius, toy.roller_radius).outline(),
+      )
+  }
+
+  // No allowed reach gives a smaller radius, and no lesser one gives the same.
+  claim if succeeds {
+    every reach in 0..=45 {
+      if is_allowed(Sketch.new(marks), reach) {
+        needs_at_least(Sketch.new(marks).eased_lifts(reach), toy, result.radius)
+          and (reach >= result.reach
+            or not works(Sketch.new(marks).eased_lifts(reach), toy, result.radius))
+      }
+    }
+  }
+
+  // If it says that no reach is allowed, then none is, and it lists what a reach of 0 misses.
+  claim if fails :no_reach(missed) {
+    drawn = Sketch.new(marks)
+    every reach in 0..=45 { not is_allowed(drawn, reach) }
+      and missed
+        == range_list(0, marks.size).filter(at => not drawn.is_met_at(at, drawn.eased_lifts(0)))
+  }
+
+  // If it says that none fits, then no radius would have with any allowed reach.
+  claim if fails :no_fit(widest) {
+    every reach in 0..=45 {
+      if is_allowed(Sketch.new(marks), reach) {
+        reach <= widest.reach and never_works(Sketch.new(marks).eased_lifts(reach), toy)
+      }
+    }
+  }
+
+  claim if fails :no_fit(widest) {
+    eased = Sketch.new(marks).eased_lifts(widest.reach)
+    is_allowed(Sketch.new(marks), widest.reach)
+      and if Profile.new(eased, widest.misfit.radius, toy.roller_radius).outline() returns _ {
+        is_misfit_of(widest.misfit, eased, toy)
+      }
+  }
+
   if find_sketch_mistake(marks, toy, outline.size, lifts.size) is some(mistake) {
     fail :bad_input(mistake)
   }
@@ -53,12 +107,46 @@ export fn cut_sketch(marks: [Mark], toy: Toy, edit outline: [Point], edit lifts:
   drawn = Sketch.new(marks)
   easings = allowed_easings(drawn)
   widest = easings.last() else fail :no_reach(drawn.marks_missed_by(drawn.eased(0)))
-  (radius, at) = choose_easing(easings, toy) else fail :no_fit(widest.misfit(toy))
+  prove identical(widest.lifts, drawn.eased_lifts(widest.reach))
+  (radius, at) = choose_easing(easings, toy) else {
+    misfit = find_misfit(widest.lifts, toy)
+    fail :no_fit(EasedMisfit { reach: widest.reach, misfit })
+  }
+
+  prove every easing in easings { identical(easing.lifts, drawn.eased_lifts(easing.reach)) }
+  prove every easing in easings { needs_at_least(drawn.eased_lifts(easing.reach), toy, radius) }
+  prove every i in 0..easings.size {
+    easings[i].reach >= easings[at].reach
+      or not works(drawn.eased_lifts(easings[i].reach), toy, radius)
+  }
 
   points = Profile.new(easings[at].lifts, radius, toy.roller_radius).outline()
   for degree, point in points { outline[degree] = point }
   for degree, lift in easings[at].lifts { lifts[degree] = lift }
   EasedCam { radius, reach: easings[at].reach }
+}
+
+spec fn is_allowed(drawn: Sketch, reach: Reach) -> Bool {
+  drawn.is_followed_by(drawn.eased_lifts(reach))
+}
+
+spec fn needs_at_least(lifts: [F64], toy: Toy, radius: Int) -> Bool {
+  every smaller in toy.min_radius..radius { not works(lifts, toy, smaller) }
+}
+
+spec fn never_works(lifts: [F64], toy: Toy) -> Bool {
+  every radius: Int { radius < toy.min_radius or not works(lifts, toy, radius) }
+}
+
+// The radius and the offenses are what `cut` is proved to give for lifts that never work.
+spec fn is_misfit_of(misfit: Misfit, lifts: [F64], toy: Toy) -> Bool {
+  is_last_to_try(lifts, toy, misfit.radius)
+    and not misfit.offenses.is_empty()
+    and lists_faults(misfit.offenses, lifts, toy, misfit.radius)
+    and every offense in misfit.offenses {
+      has_its_angle(offense, lifts.size)
+        and has_its_reasons(offense, Profile.new(lifts, misfit.radius, toy.roller_radius), toy)
+    }
 }
 
 spec fn is_sound_sketch(marks: [Mark], toy: Toy, outline_size: Int, lifts_size: Int) -> Bool {
@@ -136,8 +224,12 @@ data Easing { reach: Reach, lifts: Motion }
 // Returns them from the least reach to the widest. Each is tried, since a reach can be allowed
 // though a lesser one isn't.
 fn allowed_easings(drawn: Sketch) -> List<Easing> {
+  claim lists_allowed(result, drawn, max_reach + 1)
+
   var easings = List<Easing>()
   for reach in 0..max_reach + 1 {
+    invariant lists_allowed(easings, drawn, reach)
+
     lifts = drawn.eased(reach)
     if drawn.allows(lifts) { easings.push(Easing { reach, lifts }) }
   }
@@ -145,11 +237,43 @@ fn allowed_easings(drawn: Sketch) -> List<Easing> {
   easings
 }
 
+// The easings are those of each allowed reach below `end`, in order, and no other.
+spec fn lists_allowed(easings: [Easing], drawn: Sketch, end: Int) -> Bool {
+  end <= max_reach + 1
+    and every easing in easings {
+      easing.reach < end
+        and is_allowed(drawn, easing.reach)
+        and identical(easing.lifts, drawn.eased_lifts(easing.reach))
+    }
+    and every reach in 0..end {
+      if is_allowed(drawn, reach) {
+        any easing in easings { easing.reach == reach }
+      }
+    }
+    and every later in 0..easings.size {
+      every earlier in 0..later { easings[earlier].reach < easings[later].reach }
+    }
+}
+
 // Returns the smallest radius that passes with any of `easings`, and the position of the first that
 // it passes with. They all grow together, so that no time goes on radii beyond the answer.
 fn choose_easing(easings: [Easing], toy: Toy) -> (Int, Size)? {
+  claim if result is some((radius, at)) {
+    radius >= toy.min_radius
+      and at < easings.size
+      and works(easings[at].lifts, toy, radius)
+      and every earlier in 0..at { not works(easings[earlier].lifts, toy, radius) }
+      and every easing in easings { needs_at_least(easing.lifts, toy, radius) }
+  }
+
+  claim if result is none {
+    every easing in easings { never_works(easing.lifts, toy) }
+  }
+
   var radius = toy.min_radius
   loop {
+    invariant radius >= toy.min_radius
+    invariant every easing in easings { needs_at_least(easing.lifts, toy, radius) }
     decreases toy.box_width / 2 - radius
 
     if easings.find_where(easing => passes(easing.lifts, toy, radius)) is some(at) {
@@ -161,8 +285,9 @@ fn choose_easing(easings: [Easing], toy: Toy) -> (Int, Size)? {
   }
 }
 
-fn Easing.misfit(self, toy: Toy) -> EasedMisfit {
-  (radius, _) = choose_radius(@lifts, toy)
-  misfit = Misfit { radius, offenses: list_offenses(@lifts, toy, radius) }
-  EasedMisfit { reach: @reach, misfit }
+fn find_misfit(lifts: Motion, toy: Toy) -> Misfit {
+  claim if never_works(lifts, toy) { is_misfit_of(result, lifts, toy) }
+
+  (radius, _) = choose_radius(lifts, toy)
+  Misfit { radius, offenses: list_offenses(lifts, toy, radius) }
 }

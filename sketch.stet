@@ -37,12 +37,25 @@ pub fn Sketch.new(marks: [Mark]) -> Sketch {
 // Replaces each whole degree's lift by a mean of those within `reach`, of which the nearer weigh
 // more.
 pub fn Sketch.eased(self, reach: Reach) -> Motion {
+  claim identical(result, @eased_lifts(reach))
+
   drawn: Motion = List.filled_by(degrees, degree => @read_at(degree).lift)
   List.filled_by(degrees, degree => weighted_mean(drawn, degree, reach))
 }
 
+pub spec fn Sketch.eased_lifts(self, reach: Reach) -> [F64] {
+  opaque
+
+  claim result.size == 360
+
+  drawn = range_list(0, 360).map(degree => @read_at(degree).lift)
+  range_list(0, 360).map(degree => weighted_mean(drawn, degree, reach))
+}
+
 // Returns true if the motion is within the leeway at every whole degree and every mark.
 pub fn Sketch.allows(self, lifts: Motion) -> Bool {
+  claim result == @is_followed_by(lifts)
+
   for degree in 0..degrees {
     if not @read_at(degree).allows(lifts[degree]) { return false }
   }
@@ -50,10 +63,27 @@ pub fn Sketch.allows(self, lifts: Motion) -> Bool {
   @marks.all(mark => mark.allows(lift_at(lifts, mark.angle)))
 }
 
+pub spec fn Sketch.is_followed_by(self, lifts: [F64]) -> Bool {
+  lifts.size == 360
+    and every degree in 0..360 {
+      (lifts[degree] - @read_at(degree).lift).abs() <= @read_at(degree).leeway
+    }
+    and every at in 0..@marks.size { @is_met_at(at, lifts) }
+}
+
+pub spec fn Sketch.is_met_at(self, at: Int, lifts: [F64]) -> Bool {
+  mark = @marks.get(at) else return false
+  lifts.size == 360 and (lift_at(lifts, mark.angle) - mark.lift).abs() <= mark.leeway
+}
+
 // Returns the position of each mark where the motion is outside the leeway.
 pub fn Sketch.marks_missed_by(self, lifts: Motion) -> List<Size> {
+  claim result == range_list(0, @marks.size).filter(at => not @is_met_at(at, lifts))
+
   var missed = List<Size>()
   for at, mark in @marks {
+    invariant missed == range_list(0, at).filter(done => not @is_met_at(done, lifts))
+
     if not mark.allows(lift_at(lifts, mark.angle)) { missed.push(at) }
   }
 
@@ -80,15 +110,17 @@ pub fn Sketch.read_at(self, degree: Degree) -> Mark {
 fn Mark.allows(self, lift: F64) -> Bool { (lift - @lift).abs() <= @leeway }
 
 // Returns the height at `angle` of the straight lines that join `lifts`.
-pub fn lift_at(lifts: Motion, angle: F64) -> F64 {
-  require 0.0 <= angle < 360.0
+fn lift_at(lifts: [F64], angle: F64) -> F64 {
+  require lifts.size == degrees, 0.0 <= angle < 360.0
 
   degree = angle.to_int(0, degrees - 1) else never
   (start, end) = (lifts[degree], lifts[(degree + 1) % degrees])
   start + (end - start) * (angle - F64(degree))
 }
 
-fn weighted_mean(lifts: Motion, degree: Degree, reach: Reach) -> F64 {
+fn weighted_mean(lifts: [F64], degree: Degree, reach: Reach) -> F64 {
+  require lifts.size == degrees
+
   // This adds up differences, so that a level stretch keeps its exact height.
   here = lifts[degree]
   var pull = 0.0
