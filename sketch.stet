@@ -76,6 +76,16 @@ pub spec fn Sketch.is_met_at(self, at: Int, lifts: [F64]) -> Bool {
   lifts.size == 360 and (lift_at(lifts, mark.angle) - mark.lift).abs() <= mark.leeway
 }
 
+// However the sketch is read and the lifts are joined, a pose on a whole degree is kept.
+pub proof fn keeps_pose(drawn: Sketch, lifts: [F64], at: Size, degree: Degree) {
+  require drawn.is_followed_by(lifts), at < drawn.marks.size, drawn.marks[at].angle == F64(degree)
+
+  claim (lifts[degree] - drawn.marks[at].lift).abs() <= drawn.marks[at].leeway
+
+  prove drawn.is_met_at(at, lifts)
+  prove lift_at(lifts, drawn.marks[at].angle) == lifts[degree]
+}
+
 // Returns the position of each mark where the motion is outside the leeway.
 pub fn Sketch.marks_missed_by(self, lifts: Motion) -> List<Size> {
   claim result == range_list(0, @marks.size).filter(at => not @is_met_at(at, lifts))
@@ -112,6 +122,10 @@ fn Mark.allows(self, lift: F64) -> Bool { (lift - @lift).abs() <= @leeway }
 // Returns the height at `angle` of the straight lines that join `lifts`.
 fn lift_at(lifts: [F64], angle: F64) -> F64 {
   require lifts.size == degrees, 0.0 <= angle < 360.0
+
+  claim every whole in 0..degrees {
+    if angle == F64(whole) { result == lifts[whole] or result.is_nan() }
+  }
 
   degree = angle.to_int(0, degrees - 1) else never
   (start, end) = (lifts[degree], lifts[(degree + 1) % degrees])
