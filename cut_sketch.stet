@@ -107,12 +107,12 @@ export fn cut_sketch(marks: [Mark], toy: Toy, edit outline: [Point], edit lifts:
   drawn = Sketch.new(marks)
   easings = allowed_easings(drawn)
   widest = easings.last() else fail :no_reach(drawn.marks_missed_by(drawn.eased(0)))
-  prove identical(widest.lifts, drawn.eased_lifts(widest.reach))
   (radius, at) = choose_easing(easings, toy) else {
     misfit = find_misfit(widest.lifts, toy)
     fail :no_fit(EasedMisfit { reach: widest.reach, misfit })
   }
 
+  // What the search found of each easing holds for its reach.
   prove every easing in easings { identical(easing.lifts, drawn.eased_lifts(easing.reach)) }
   prove every easing in easings { needs_at_least(drawn.eased_lifts(easing.reach), toy, radius) }
   prove every i in 0..easings.size {
@@ -228,8 +228,6 @@ fn allowed_easings(drawn: Sketch) -> List<Easing> {
 
   var easings = List<Easing>()
   for reach in 0..max_reach + 1 {
-    invariant lists_allowed(easings, drawn, reach)
-
     lifts = drawn.eased(reach)
     if drawn.allows(lifts) { easings.push(Easing { reach, lifts }) }
   }
@@ -272,7 +270,6 @@ fn choose_easing(easings: [Easing], toy: Toy) -> (Int, Size)? {
 
   var radius = toy.min_radius
   loop {
-    invariant radius >= toy.min_radius
     invariant every easing in easings { needs_at_least(easing.lifts, toy, radius) }
     decreases toy.box_width / 2 - radius
 
