@@ -46,6 +46,23 @@ pub type SketchProblem = bad_input(BadSketchInput) | no_reach(List<Size>) | no_f
 // and in the marks' own heights. They're only changed if the call succeeds.
 export fn cut_sketch(marks: [Mark], toy: Toy, edit outline: [Point], edit lifts: [F64]) -> EasedCam
     fails SketchProblem {
+  claim terminates
+
+  // Only bad arguments are called bad, and the first one is named.
+  claim (fails :bad_input(_)) == not is_sound_sketch(marks, toy, outline.size, lifts.size)
+  claim if fails :bad_input(mistake) {
+    is_first_sketch_mistake(mistake, marks, toy, outline.size, lifts.size)
+  }
+
+  // No failure touches the drawing, and nothing touches its spare room.
+  claim if fails {
+    identical(outline, old outline) and identical(lifts, old lifts)
+  }
+
+  claim if succeeds {
+    identical(outline[361..], (old outline)[361..]) and identical(lifts[360..], (old lifts)[360..])
+  }
+
   // The lifts are those of the reach that's named, and never stray by more than the leeway.
   claim if succeeds {
     identical(lifts[..360], Sketch.new(marks).eased_lifts(result.reach))
