@@ -104,7 +104,7 @@ You get the smallest radius that passes with any allowed reach, and the least re
 | `no_reach` | No reach is allowed. It lists the marks that a reach of 0 misses, which are corners between whole degrees. Move them to whole degrees, or give them more leeway. |
 | `no_fit` | No size fits. It gives the widest allowed reach, with the radius and offenses that `cam_cut` gives for its lifts. |
 
-An ordinary sketch takes 1 to 20 ms.
+An ordinary sketch takes 1 to 20 ms, and one with a million marks 0.1 s. Each allowed reach is tried at each radius in turn, so a tolerance of 0.001 has taken 0.2 s, and lifts that span two million millimeters took 21 s in a box that could hold them.
 
 ### Choosing a leeway
 The leeway is how far the motion may stray from your sketch, up or down, from 0.001 mm to a million. The tolerance comes on top, so at a whole degree the bird may sit too low by the leeway, or too high by both together.
@@ -132,6 +132,7 @@ A size passes if every sample is free of these. An offense says which of them it
 ## What's proved
 These hold for every input. Slopes, bends, heights and distances here are as the library works them out, in floating point. The claims use the same formulas as the code, so a wrong formula would leave them all true.
 
+Of `cam_cut`:
 - An accepted outline is closed, and each point is clockwise of the one before. The rest of the array is untouched.
 - An accepted cam is within the slope limit at every sample, passes the other checks above, and has room in the box for its highest lift.
 - At each sample of an accepted cam, no line of the outline and no other sample's point stops the lowered roller more than the tolerance above its lift. That the sample's own point stops it at its lift, so that it's never lower, is only tested.
@@ -141,11 +142,20 @@ These hold for every input. Slopes, bends, heights and distances here are as the
 - Arguments are refused exactly when they're out of range, and the first bad one is named, in the order that NOTES.md gives. No failure touches the array.
 - A call ends, and doesn't panic. It can still stop the program if memory runs out, or if `outline` overlaps another argument.
 
+Of `cam_cut_sketch`, where reading the sketch, easing it and joining the lifts are also as the library works them out:
+- The lifts that you get are those of the reach that's named, and are within the leeway at every whole degree and every mark. For a mark on a whole degree, that doesn't depend on those formulas.
+- The radius is the smallest that passes for those lifts, and the outline is that cam's, just as for `cam_cut`. No allowed reach gives a smaller radius, and no lesser one gives the same.
+- "No reach" is only reported if none is allowed. It lists exactly the marks that a reach of 0 misses, in order. That there's at least one is only tested.
+- "No fit" is only reported if no radius passes with any allowed reach. It names the widest allowed reach, with the radius and offenses that `cam_cut` gives for it.
+- Arguments are refused exactly when they're out of range, and the first bad one is named. No failure touches either array, and no call touches their spare room.
+- A call ends, and doesn't panic. It can still stop the program if memory runs out, or if either array overlaps another argument.
+
 ## What's only tested
 - That the formulas describe real wood. profile.tests compares them with textbook cams. tests/workshop.tests cuts cams for generated toys, with 3 to 60 samples and with 360, rollers of 0.5 to 15 mm and boxes of up to 240 mm, and uses none of the library's geometry to check that:
   - a roller that's lowered onto the outline rests at each sample's lift, never lower, and never higher by more than the tolerance;
   - the outline keeps the slope limit at the samples, both at its points and where that roller rests, stays in the box and never crosses itself;
   - a plain version finds the same radius and outline, or the same offenses, slopes and reasons.
+- That a sketch is read, eased and joined as described above. sketch.tests has examples that were worked by hand. tests/sketches.tests compares every kind of answer with a plain version's, on generated sketches of up to eight marks and on a tracing.
 - That rounding doesn't spoil a still bird's disc, for rollers, tolerances and slope limits of any size that's accepted, and radii of up to 100 mm.
 - The figures in "Where the promises stop", which are measured on those examples alone.
 - The C interface, the demo and the examples above, which test/hosts.sh builds and runs.
