@@ -107,7 +107,7 @@ You get the smallest radius that passes with any allowed reach, and the least re
 An ordinary sketch takes 1 to 20 ms, and one with a million marks 0.1 s. Each allowed reach is tried at each radius in turn, so a tolerance of 0.001 has taken 0.2 s, and lifts that span two million millimeters took 21 s in a box that could hold them.
 
 ### Choosing a leeway
-The leeway is how far the motion may stray from your sketch, up or down, from 0.001 mm to a million. The tolerance comes on top, so at a whole degree the bird may sit too low by the leeway, or too high by both together.
+The leeway is how far the motion may stray from your sketch, up or down, from 0.001 mm to a million. Wherever it's checked or promised, a billionth of a millimeter more is allowed for rounding, so a tie passes even at a leeway such as 0.1. The tolerance comes on top, so at a whole degree the bird may sit too low by the leeway, or too high by both together.
 
 - **Give as much as you wouldn't notice.** More never makes the cam larger, and a wider reach is only used if it saves wood. The peck above gets a radius of 33 mm with a leeway of 0.01, 9 with 0.1, and 8 with 0.5.
 - **For a tracing, start with the height of one pixel.** The two nods above, traced in steps of 0.1 mm, get their 22 mm back with a leeway of 0.1.
@@ -127,7 +127,7 @@ A size passes if every sample is free of these. An offense says which of them it
 - **`cam_cut` takes the lifts as exact.** The two nods above need a radius of 22 mm, but 38 if their lifts are rounded to 0.1 mm, and 118 if to whole millimeters.
 - **The radius isn't a promise of wood around the axle.** With the three lifts 0, 15 and 0, a line of an 8 mm cam passes 2.5 mm from it.
 - **The box only has to hold the outline.** No room is left for play, and a point at the wall may be over it by a float's rounding. The outline can also bulge past the highest lift: by 0.00004 mm at each end of a 15 mm rest at the top. So that cam, whose radius is 15 mm, needs a box of 61 and not 60.
-- **Rounding can decide the answer** for a cam that's many meters across, if the tolerance is near its finest. It can also decide whether a reach is allowed, if that strays by exactly a leeway such as 0.1, which a float can't hold.
+- **Rounding can decide the answer** for a cam that's many meters across, if the tolerance is near its finest.
 
 ## What's proved
 These hold for every input. Slopes, bends, heights and distances here are as the library works them out, in floating point. The claims use the same formulas as the code, so a wrong formula would leave them all true.
@@ -143,7 +143,7 @@ Of `cam_cut`:
 - A call ends, and doesn't panic. It can still stop the program if memory runs out, or if `outline` overlaps another argument.
 
 Of `cam_cut_sketch`, where reading the sketch, easing it and joining the lifts are also as the library works them out:
-- The lifts that you get are those of the reach that's named, and are within the leeway at every whole degree and every mark. For a mark on a whole degree, that doesn't depend on those formulas.
+- The lifts that you get are those of the reach that's named, and are within the leeway, and its billionth, at every whole degree and every mark. For a mark on a whole degree, that doesn't depend on those formulas.
 - The radius is the smallest that passes for those lifts, and the outline is that cam's, just as for `cam_cut`. No allowed reach gives a smaller radius, and no lesser one gives the same.
 - "No reach" is only reported if none is allowed. It lists exactly the marks that a reach of 0 misses, in order. That there's at least one is only tested.
 - "No fit" is only reported if no radius passes with any allowed reach. It names the widest allowed reach, with the radius and offenses that `cam_cut` gives for it.

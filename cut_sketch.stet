@@ -63,7 +63,8 @@ export fn cut_sketch(marks: [Mark], toy: Toy, edit outline: [Point], edit lifts:
     identical(outline[361..], (old outline)[361..]) and identical(lifts[360..], (old lifts)[360..])
   }
 
-  // The lifts are those of the reach that's named, and never stray by more than the leeway.
+  // The lifts are those of the reach that's named, and never stray by more than the leeway and
+  // a billionth of a millimeter.
   claim if succeeds {
     identical(lifts[..360], Sketch.new(marks).eased_lifts(result.reach))
   }

@@ -5,6 +5,9 @@
 pub const degrees = 360
 pub const max_reach = 45
 
+// Added to every leeway, so that rounding doesn't decide a tie in numbers such as 0.1.
+const rounding_margin = 1e-9
+
 pub type Degree = Int where 0 <= it < degrees
 
 // How many degrees to each side are blended into an eased lift.
@@ -21,7 +24,8 @@ pub data Mark {
   // From `-max_lift` to `max_lift`.
   lift: F64,
 
-  // How far the motion may stray here, up or down. From `min_leeway` to `max_leeway`.
+  // How far the motion may stray here, up or down, with 1e-9 more for rounding. From `min_leeway`
+  // to `max_leeway`.
   leeway: F64,
 }
 
@@ -66,21 +70,21 @@ pub fn Sketch.allows(self, lifts: Motion) -> Bool {
 pub spec fn Sketch.is_followed_by(self, lifts: [F64]) -> Bool {
   lifts.size == 360
     and every degree in 0..360 {
-      (lifts[degree] - @read_at(degree).lift).abs() <= @read_at(degree).leeway
+      (lifts[degree] - @read_at(degree).lift).abs() <= @read_at(degree).leeway + 1e-9
     }
     and every at in 0..@marks.size { @is_met_at(at, lifts) }
 }
 
 pub spec fn Sketch.is_met_at(self, at: Int, lifts: [F64]) -> Bool {
   mark = @marks.get(at) else return false
-  lifts.size == 360 and (lift_at(lifts, mark.angle) - mark.lift).abs() <= mark.leeway
+  lifts.size == 360 and (lift_at(lifts, mark.angle) - mark.lift).abs() <= mark.leeway + 1e-9
 }
 
 // However the sketch is read and the lifts are joined, a pose on a whole degree is kept.
 pub proof fn keeps_pose(drawn: Sketch, lifts: [F64], at: Size, degree: Degree) {
   require drawn.is_followed_by(lifts), at < drawn.marks.size, drawn.marks[at].angle == F64(degree)
 
-  claim (lifts[degree] - drawn.marks[at].lift).abs() <= drawn.marks[at].leeway
+  claim (lifts[degree] - drawn.marks[at].lift).abs() <= drawn.marks[at].leeway + 1e-9
 
   prove drawn.is_met_at(at, lifts)
   prove lift_at(lifts, drawn.marks[at].angle) == lifts[degree]
@@ -117,7 +121,7 @@ pub fn Sketch.read_at(self, degree: Degree) -> Mark {
   }
 }
 
-fn Mark.allows(self, lift: F64) -> Bool { (lift - @lift).abs() <= @leeway }
+fn Mark.allows(self, lift: F64) -> Bool { (lift - @lift).abs() <= @leeway + rounding_margin }
 
 // Returns the height at `angle` of the straight lines that join `lifts`.
 fn lift_at(lifts: [F64], angle: F64) -> F64 {

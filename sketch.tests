@@ -56,10 +56,18 @@ test "a reach may be allowed though lesser ones aren't" {
 }
 
 // A reach of 3 takes 1.25 mm off a tip whose sides climb 1 mm in each degree.
-test "a motion may stray by exactly the leeway, up or down" {
+test "a motion may stray by the leeway and a billionth, up or down" {
   tip = [(0.0, 0.0), (49.0, each(49.0, -49.0)), (98.0, 0.0)]
   expect allowed_reaches(ruled(tip, 1.25)) == numbers(0, 3)
-  expect allowed_reaches(ruled(tip, 1.25 - F64.epsilon())) == numbers(0, 2)
+  expect allowed_reaches(ruled(tip, 1.25 - 0.999e-9)) == numbers(0, 3)
+  expect allowed_reaches(ruled(tip, 1.25 - 1.001e-9)) == numbers(0, 2)
+}
+
+test "a mark between degrees gets the billionth too" {
+  side = each(1.0, -1.0)
+  expect missed_marks(ruled([(10.0, 0.0), (10.5, side * (0.1 + 0.999e-9)), (11.0, 0.0)], 0.1)) == []
+  expect missed_marks(ruled([(10.0, 0.0), (10.5, side * (0.1 + 1.001e-9)), (11.0, 0.0)], 0.1))
+    == [1]
 }
 
 test "the leeway holds at a whole degree that has no mark" {

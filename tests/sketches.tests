@@ -1,7 +1,7 @@
 // Cuts cams from sketches whose answers are known, and then from generated ones.
 
 import random
-import ../cam { BadSketchInput, EasedMisfit, Offense, SketchProblem, Toy, cut, cut_sketch }
+import ../cam { BadSketchInput, EasedMisfit, Misfit, Offense, SketchProblem, Toy, cut, cut_sketch }
 import ../motions { marked, ruled, ruled_peck, step_between_degrees, tight_pose, traced_nods }
 import ../point { Point }
 import ../sketch { Mark }
@@ -88,6 +88,23 @@ test "marks may be between whole degrees" {
 test "one mark is a still bird, at its own height" {
   drawing = draw(marked([(77.0, -3.0, 0.001)]))
   expect drawing.choice() == (8, 0) and drawing.lifts == List.filled(360, -3.0)
+}
+
+// A reach of 1 takes just 0.1 mm off each corner.
+test "a tie passes at a leeway that a float can't hold" {
+  poses = [(0.0, 0.0), (30.0, 12.0), (90.0, 12.0), (120.0, 0.0)]
+  drawing = draw(ruled(poses, 0.1))
+  expect drawing.choice() == (42, 1) and drawing.has_lift(0, 0.1) and drawing.has_lift(30, 11.9)
+  expect draw(ruled(poses, 0.099999)) fails SketchProblem.no_fit(EasedMisfit {
+    reach: 0,
+    misfit: Misfit { radius: 63, .. },
+  })
+}
+
+test "a tie passes at any height, and saves wood" {
+  low = each(0.0, -0.3, 1234.5, 999_982.0, -1e6)
+  poses = [(0.0, low), (80.0, low + 18.0), (140.0, low + 18.0), (220.0, low)]
+  expect draw(ruled(poses, 0.1)).choice() == (17, 2)
 }
 
 test "if no size fits a quick drop, the widest reach's offenses are listed" {
@@ -210,11 +227,13 @@ fn plainly_eased(readings: [Mark], reach: Int) -> List<F64> {
   })
 }
 
+fn strays_from(mark: Mark, lift: F64) -> Bool { (lift - mark.lift).abs() - mark.leeway > 1e-9 }
+
 fn plainly_missed(marks: [Mark], lifts: [F64]) -> List<Int> {
   corners = List.filled_by(360, degree => (F64(degree), lifts[degree]))
   List
     .filled_by(marks.size, at => at)
-    .filter(at => (joined(corners, marks[at].angle) - marks[at].lift).abs() > marks[at].leeway)
+    .filter(at => strays_from(marks[at], joined(corners, marks[at].angle)))
 }
 
 // What `cut` makes of one allowed reach.
@@ -225,7 +244,7 @@ fn try_each_reach(marks: [Mark], toy: Toy) -> List<Trial> {
   var trials = List<Trial>(), outline = List.filled(361, old_point)
   for reach in 0..=45 {
     lifts = plainly_eased(readings, reach)
-    strays = List.filled_by(360, i => (lifts[i] - readings[i].lift).abs() > readings[i].leeway)
+    strays = List.filled_by(360, i => strays_from(readings[i], lifts[i]))
     if strays.has(true) or not plainly_missed(marks, lifts).is_empty() { continue }
 
     radius = cut(lifts, toy, edit outline) catch :no_fit(misfit) {
