@@ -178,7 +178,7 @@ spec fn are_sound_marks(marks: [Mark]) -> Bool {
 // How many of a mark's three fields come before its first bad one.
 spec fn sound_fields(marks: [Mark], at: Int) -> Int {
   mark = marks.get(at) else return 0
-  if not 0.0 <= mark.angle < 360.0 { return 0 }
+  if not 0.0 <= mark.angle <= 360.0 { return 0 }
   if at > 0 and not marks[at - 1].angle < mark.angle { return 0 }
   if not -1e6 <= mark.lift <= 1e6 { return 1 }
   if not 0.001 <= mark.leeway <= 1e6 { return 2 }
@@ -226,7 +226,7 @@ fn find_sketch_mistake(
   if marks.is_empty() { return :no_marks }
   for at, mark in marks {
     is_in_order = at == 0 or marks[at - 1].angle < mark.angle
-    if not (0.0 <= mark.angle < 360.0 and is_in_order) { return :angle(at) }
+    if not (0.0 <= mark.angle <= 360.0 and is_in_order) { return :angle(at) }
     if not -max_lift <= mark.lift <= max_lift { return :lift(at) }
     if not min_leeway <= mark.leeway <= max_leeway { return :leeway(at) }
   }

@@ -18,7 +18,7 @@ pub type Motion = List<F64> where it.size == degrees
 
 // A pose in a sketch. The lift and the leeway change in a straight line from one mark to the next.
 pub data Mark {
-  // From 0 to below 360, and greater than that of the mark before.
+  // From 0 to 360, which is the same place as 0, and greater than that of the mark before.
   angle: F64,
 
   // From `-max_lift` to `max_lift`.
@@ -30,10 +30,10 @@ pub data Mark {
 }
 
 pub type Sketch { pub readonly marks: [Mark] }
-  claim @marks.size >= 1 and every mark in @marks { 0.0 <= mark.angle < 360.0 }
+  claim @marks.size >= 1 and every mark in @marks { 0.0 <= mark.angle <= 360.0 }
 
 pub fn Sketch.new(marks: [Mark]) -> Sketch {
-  proved require marks.size >= 1 and every mark in marks { 0.0 <= mark.angle < 360.0 }
+  proved require marks.size >= 1 and every mark in marks { 0.0 <= mark.angle <= 360.0 }
 
   Sketch { marks }
 }
@@ -81,13 +81,14 @@ pub spec fn Sketch.is_met_at(self, at: Int, lifts: [F64]) -> Bool {
 }
 
 // However the sketch is read and the lifts are joined, a pose on a whole degree is kept.
-pub proof fn keeps_pose(drawn: Sketch, lifts: [F64], at: Size, degree: Degree) {
-  require drawn.is_followed_by(lifts), at < drawn.marks.size, drawn.marks[at].angle == F64(degree)
+pub proof fn keeps_pose(drawn: Sketch, lifts: [F64], at: Size, degree: Size) {
+  require drawn.is_followed_by(lifts), at < drawn.marks.size
+  require degree <= 360, drawn.marks[at].angle == F64(degree)
 
-  claim (lifts[degree] - drawn.marks[at].lift).abs() <= drawn.marks[at].leeway + 1e-9
+  claim (lifts[degree % 360] - drawn.marks[at].lift).abs() <= drawn.marks[at].leeway + 1e-9
 
   prove drawn.is_met_at(at, lifts)
-  prove lift_at(lifts, drawn.marks[at].angle) == lifts[degree]
+  prove lift_at(lifts, drawn.marks[at].angle) == lifts[degree % 360]
 }
 
 // Returns the position of each mark where the motion is outside the leeway.
@@ -125,14 +126,14 @@ fn Mark.allows(self, lift: F64) -> Bool { (lift - @lift).abs() <= @leeway + roun
 
 // Returns the height at `angle` of the straight lines that join `lifts`.
 fn lift_at(lifts: [F64], angle: F64) -> F64 {
-  require lifts.size == degrees, 0.0 <= angle < 360.0
+  require lifts.size == degrees, 0.0 <= angle <= 360.0
 
-  claim every whole in 0..degrees {
-    if angle == F64(whole) { result == lifts[whole] or result.is_nan() }
+  claim every whole in 0..=degrees {
+    if angle == F64(whole) { result == lifts[whole % degrees] or result.is_nan() }
   }
 
-  degree = angle.to_int(0, degrees - 1) else never
-  (start, end) = (lifts[degree], lifts[(degree + 1) % degrees])
+  degree = angle.to_int(0, degrees) else never
+  (start, end) = (lifts[degree % degrees], lifts[(degree + 1) % degrees])
   start + (end - start) * (angle - F64(degree))
 }
 

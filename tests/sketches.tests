@@ -86,8 +86,20 @@ test "marks may be between whole degrees" {
 }
 
 test "one mark is a still bird, at its own height" {
-  drawing = draw(marked([(77.0, -3.0, 0.001)]))
+  drawing = draw(marked([(each(77.0, 360.0), -3.0, 0.001)]))
   expect drawing.choice() == (8, 0) and drawing.lifts == List.filled(360, -3.0)
+}
+
+test "a mark at 360 degrees serves as the one at 0 if there's none" {
+  drawing = draw(marked([(120.0, 0.0, 1.0), (200.0, 0.0, 1.0), (360.0, 9.0, 0.2)]))
+  expect drawing.choice() == (8, 5)
+  expect drawing.has_lift(0, 8.8724) and drawing.has_lift(60, 4.5) and drawing.has_lift(280, 4.5)
+  expect drawing == draw(marked([(0.0, 9.0, 0.2), (120.0, 0.0, 1.0), (200.0, 0.0, 1.0)]))
+}
+
+test "it's still the last when the missed marks are counted" {
+  marks = ruled([(100.25, 0.0), (100.75, 10.0), (200.0, 10.0), (360.0, 0.0)], 0.5)
+  expect draw(marks) fails SketchProblem.no_reach([0, 1])
 }
 
 // A reach of 1 takes just 0.1 mm off each corner.
@@ -149,10 +161,21 @@ fn mistake_in(
 }
 
 test "an angle has to be within the turn, and past the one before" {
-  angle = each(360.0, -1e-300, F64.nan(), F64.infinity())
+  angle = each(360.001, 360.0 + 256.0 * F64.epsilon(), -1e-300, F64.nan(), F64.infinity())
   expect mistake_in(marked([(angle, 0.0, 1.0)])) == :angle(0)
   expect mistake_in(marked([(0.0, 0.0, 1.0), (angle, 0.0, 1.0)])) == :angle(1)
   expect mistake_in(marked([(90.0, 0.0, 1.0), (each(90.0, 89.0), 5.0, 0.0)])) == :angle(1)
+}
+
+test "no mark may follow one at 360 degrees" {
+  expect mistake_in(marked([(0.0, 0.0, 1.0), (360.0, 0.0, 1.0), (360.0, 0.0, 1.0)])) == :angle(2)
+  expect mistake_in(marked([(360.0, 0.0, 1.0), (each(0.0, 90.0), 0.0, 1.0)])) == :angle(1)
+}
+
+test "a mark at 360 degrees has the same ranges as any other, even if it's a repeat" {
+  first = (each(0.0, 90.0), 0.0, 1.0)
+  expect mistake_in(marked([first, (360.0, 0.0, 0.0)])) == :leeway(1)
+  expect mistake_in(marked([first, (360.0, each(1000000.001, F64.nan()), 1.0)])) == :lift(1)
 }
 
 test "a lift may reach a million millimeters, and no further" {
@@ -328,6 +351,14 @@ test "so it does for each kind of answer" {
   outcomes =
     List.filled_by(80, _ => compare_with_plain_version(any_marks(edit rng), any_toy(edit rng)))
   for kind in Outcome.all { expect outcomes.count(outcome => outcome == kind) >= 5 }
+}
+
+test "so it does if the last mark is moved to 360 degrees, and there's none at 0" (seed: u64) {
+  var rng = random.new(seed)
+  var marks = any_marks(edit rng).filter(mark => mark.angle > 0.0)
+  edit last = marks.last() else return
+  last.angle = 360.0
+  _ = compare_with_plain_version(marks, any_toy(edit rng))
 }
 
 test "so it does for a tracing with a mark at each degree" {
