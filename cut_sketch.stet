@@ -122,7 +122,7 @@ export fn cut_sketch(marks: [Mark], toy: Toy, edit outline: [Point], edit lifts:
     fail :bad_input(mistake)
   }
 
-  drawn = Sketch.new(marks)
+  drawn = sketch_to_cut(marks, toy)
   easings = allowed_easings(drawn)
   widest = easings.last() else fail :no_reach(drawn.marks_missed_by(drawn.eased(0)))
   (radius, at) = choose_easing(easings, toy) else {
@@ -235,6 +235,23 @@ fn find_sketch_mistake(
   if outline_size <= degrees { return :outline_too_short }
   if lifts_size < degrees { return :lifts_too_short }
   none
+}
+
+// Leaves out a mark at 360 degrees that repeats one at 0. The two may differ, so it's kept if the
+// cam without it would stray from the marks as they were passed.
+fn sketch_to_cut(marks: [Mark], toy: Toy) -> Sketch {
+  proved require are_sound_marks(marks) and is_sound_toy(toy)
+
+  whole = Sketch.new(marks)
+  (first, last) = (marks[0], marks[marks.size - 1])
+  if not (first.angle == 0.0 and last.angle == 360.0) { return whole }
+
+  shortened = Sketch.new(marks[..marks.size - 1])
+  if last.lift == first.lift and last.leeway == first.leeway { return shortened }
+
+  easings = allowed_easings(shortened)
+  (_, at) = choose_easing(easings, toy) else return shortened
+  if whole.allows(easings[at].lifts) { shortened } else { whole }
 }
 
 data Easing { reach: Reach, lifts: Motion }

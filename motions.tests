@@ -36,6 +36,9 @@ pub fn traced_nods(pixel: F64, leeway: F64) -> List<Mark> {
   List.filled_by(360, i => Mark { angle: F64(i), lift: (lifts[i] / pixel).round() * pixel, leeway })
 }
 
+// Repeats the first mark at 360 degrees.
+pub fn closed(marks: [Mark]) -> List<Mark> { marks + [Mark { ..marks[0], angle: 360.0 }] }
+
 pub fn tight_pose() -> List<Mark> {
   marked([(150.0, 0.0, 2.0), (170.0, 4.0, 0.1), (210.0, 10.0, 3.0), (270.0, 6.0, 1.0)])
 }

@@ -2,7 +2,9 @@
 
 import random
 import ../cam { BadSketchInput, EasedMisfit, Misfit, Offense, SketchProblem, Toy, cut, cut_sketch }
-import ../motions { marked, ruled, ruled_peck, step_between_degrees, tight_pose, traced_nods }
+import ../motions {
+  closed, marked, ruled, ruled_peck, step_between_degrees, tight_pose, traced_nods,
+}
 import ../point { Point }
 import ../sketch { Mark }
 
@@ -102,6 +104,46 @@ test "it's still the last when the missed marks are counted" {
   expect draw(marks) fails SketchProblem.no_reach([0, 1])
 }
 
+test "a sketch may run from edge to edge" {
+  drawing = draw(closed(ruled_peck(0.1)))
+  expect drawing.choice() == (9, 3) and drawing == draw(ruled_peck(0.1))
+  expect draw(ruled([(0.0, 0.0), (360.0, 0.0)], 1.0)).choice() == (8, 0)
+}
+
+test "so may a tracing" {
+  expect draw(closed(traced_nods(pixel: 0.1, leeway: 0.1))).choice() == (22, 3)
+}
+
+fn peck_ending_in(lift: F64, leeway: F64) -> List<Mark> {
+  ruled_peck(0.1) + [Mark { angle: 360.0, lift, leeway }]
+}
+
+test "a repeat that differs is left out, if the cam keeps to it anyway" {
+  (lift, leeway) = each((0.05, 0.1), (0.0, 0.09), (0.0, 5.0), (3.0, 5.0))
+  expect draw(peck_ending_in(lift, leeway)) == draw(ruled_peck(0.1))
+}
+
+// Without the last mark, the lift at 0 degrees is 0.0833.
+test "a repeat is kept if the cam without it would stray" {
+  tighter = draw(peck_ending_in(0.0, 0.01))
+  expect tighter.choice() == (33, 0) and tighter.has_lift(0, 0.0)
+  lower = draw(peck_ending_in(-0.05, 0.1))
+  expect lower.lifts[0].abs() <= 0.1 and (lower.lifts[0] + 0.05).abs() <= 0.1
+}
+
+test "a rise that runs off the page isn't taken for a still bird" {
+  expect draw(ruled([(0.0, 0.0), (360.0, 12.0)], 1.0)) fails SketchProblem.no_reach([1])
+}
+
+test "a repeat that differs doesn't change a refusal" {
+  far = [Mark { angle: 360.0, lift: 50.0, leeway: 0.5 }]
+  expect draw(step_between_degrees() + far) fails SketchProblem.no_reach([1, 2])
+  expect draw(ruled([(0.0, 0.0), (340.0, 12.0)], 1.0) + far, Toy {
+    ..bird,
+    box_width: 121,
+  }) fails SketchProblem.no_fit(EasedMisfit { reach: 8, misfit: Misfit { radius: 48, .. } })
+}
+
 // A reach of 1 takes just 0.1 mm off each corner.
 test "a tie passes at a leeway that a float can't hold" {
   poses = [(0.0, 0.0), (30.0, 12.0), (90.0, 12.0), (120.0, 0.0)]
@@ -120,7 +162,8 @@ test "a tie passes at any height, and saves wood" {
 }
 
 test "if no size fits a quick drop, the widest reach's offenses are listed" {
-  drop = [(0.0, 0.0), (340.0, 12.0)]
+  var drop: List<(F64, F64)> = [(0.0, 0.0), (340.0, 12.0)]
+  if each(false, true) { drop.push((360.0, 0.0)) }
   toy = Toy { ..bird, box_width: 121 }
   expect draw(ruled(drop, 3.0), toy).choice() == (23, 28)
 
@@ -221,10 +264,14 @@ test "as each bad argument is mended, the next one is named" {
 // Returns the height at `angle` of the straight lines that join some (angle, height) corners.
 fn joined(corners: [(F64, F64)], angle: F64) -> F64 {
   (start, start_height) = corners.min_by(corner => (angle - corner.0).floor_mod(360.0)) else never
-  (end, end_height) = corners.min_by(corner => (corner.0 - angle).floor_mod(360.0)) else never
-  if start == end { return start_height }
 
-  share = (angle - start).floor_mod(360.0) / (end - start).floor_mod(360.0)
+  // If there are corners at both 0 and 360, a line starts at the first and ends at the last.
+  (end, end_height) =
+    corners.min_by(corner => ((corner.0 - angle).floor_mod(360.0), -corner.0)) else never
+  if start == end or start == angle { return start_height }
+
+  span = (end - start).floor_mod(360.0)
+  share = (angle - start).floor_mod(360.0) / if span == 0.0 { 360.0 } else { span }
   (1.0 - share) * start_height + share * end_height
 }
 
@@ -259,6 +306,11 @@ fn plainly_missed(marks: [Mark], lifts: [F64]) -> List<Int> {
     .filter(at => strays_from(marks[at], joined(corners, marks[at].angle)))
 }
 
+fn plainly_follows(lifts: [F64], marks: [Mark], readings: [Mark]) -> Bool {
+  strays = List.filled_by(360, i => strays_from(readings[i], lifts[i]))
+  not strays.has(true) and plainly_missed(marks, lifts).is_empty()
+}
+
 // What `cut` makes of one allowed reach.
 data Trial { reach: Int, lifts: List<F64>, radius: Int, offenses: List<Offense> }
 
@@ -267,8 +319,7 @@ fn try_each_reach(marks: [Mark], toy: Toy) -> List<Trial> {
   var trials = List<Trial>(), outline = List.filled(361, old_point)
   for reach in 0..=45 {
     lifts = plainly_eased(readings, reach)
-    strays = List.filled_by(360, i => strays_from(readings[i], lifts[i]))
-    if strays.has(true) or not plainly_missed(marks, lifts).is_empty() { continue }
+    if not plainly_follows(lifts, marks, readings) { continue }
 
     radius = cut(lifts, toy, edit outline) catch :no_fit(misfit) {
       trials.push(Trial { reach, lifts, radius: misfit.radius, offenses: misfit.offenses })
@@ -279,6 +330,20 @@ fn try_each_reach(marks: [Mark], toy: Toy) -> List<Trial> {
   }
 
   trials
+}
+
+fn best_of(trials: [Trial]) -> Trial? {
+  trials.filter(trial => trial.offenses.is_empty()).min_by(trial => (trial.radius, trial.reach))
+}
+
+// A mark at 360 degrees repeats one at 0, and only counts if the cam without it would stray.
+fn marks_that_count(marks: [Mark], toy: Toy) -> List<Mark> {
+  if not marks.any(mark => mark.angle == 0.0) { return marks }
+  others = marks.filter(mark => mark.angle < 360.0)
+  if others.size == marks.size { return marks }
+
+  best = best_of(try_each_reach(others, toy)) else return others
+  if plainly_follows(best.lifts, marks, plainly_read(marks)) { others } else { marks }
 }
 
 fn expect_same_misfit(widest: EasedMisfit, trial: Trial) {
@@ -293,24 +358,25 @@ fn expect_same_misfit(widest: EasedMisfit, trial: Trial) {
 type Outcome = as_drawn | eased | out_of_reach | too_large
 
 fn compare_with_plain_version(marks: [Mark], toy: Toy) -> Outcome {
-  trials = try_each_reach(marks, toy)
-  passed = trials.filter(trial => trial.offenses.is_empty())
+  counted = marks_that_count(marks, toy)
+  trials = try_each_reach(counted, toy)
   drawing = draw(marks, toy) catch SketchProblem(problem) {
-    expect passed.is_empty()
+    expect best_of(trials) is none
     if problem is :no_fit(widest) {
       expect_same_misfit(widest, trials.last() else panic("no reach is allowed"))
       return :too_large
     }
 
-    missed = plainly_missed(marks, plainly_eased(plainly_read(marks), 0))
+    missed = plainly_missed(counted, plainly_eased(plainly_read(counted), 0))
     expect trials.is_empty() and not missed.is_empty()
     expect problem is :no_reach(listed) and listed == missed
     return :out_of_reach
   }
 
-  best = passed.min_by(trial => (trial.radius, trial.reach)) else panic("no size fits")
+  best = best_of(trials) else panic("no size fits")
   expect drawing.choice() == (best.radius, best.reach)
   for degree, lift in best.lifts { expect (drawing.lifts[degree] - lift).abs() <= 1e-9 }
+  expect plainly_follows(drawing.lifts, marks, plainly_read(marks))
   if best.reach == 0 { :as_drawn } else { :eased }
 }
 
@@ -363,6 +429,39 @@ test "so it does if the last mark is moved to 360 degrees, and there's none at 0
 
 test "so it does for a tracing with a mark at each degree" {
   expect compare_with_plain_version(traced_nods(pixel: 1.0, leeway: 0.45), bird) == :eased
+}
+
+fn any_marks_from_0(edit rng: random.Rng) -> List<Mark> {
+  var marks = any_marks(edit rng)
+  marks[0].angle = 0.0
+  marks
+}
+
+test "so it does if the marks at 0 and 360 degrees differ" {
+  set_time_limit(120s)
+  var rng = random.new(1), kept = 0, left_out = 0
+  for _ in 0..80 {
+    var marks = closed(any_marks_from_0(edit rng))
+    edit last = marks[marks.size - 1]
+    last.lift += last.leeway * (2.0 * rng.float() - 1.0)
+    last.leeway = 0.001 + 2.0 * last.leeway * rng.float()
+    toy = any_toy(edit rng)
+    _ = compare_with_plain_version(marks, toy)
+    if marks_that_count(marks, toy).size == marks.size { kept += 1 } else { left_out += 1 }
+  }
+
+  expect kept >= 10 and left_out >= 10
+}
+
+test "a closed sketch gets the very same answer without its last mark" (seed: u64) {
+  var rng = random.new(seed)
+  (marks, toy) = (any_marks_from_0(edit rng), any_toy(edit rng))
+  drawing = draw(marks, toy) catch SketchProblem(problem) {
+    expect draw(closed(marks), toy) fails SketchProblem(same) and same == problem
+    return
+  }
+
+  expect draw(closed(marks), toy) == drawing
 }
 
 // Easing lowers the tip, so the lesser reaches run out of room while the wider ones still grow.
