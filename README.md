@@ -53,7 +53,7 @@ The axle is at (0, 0), and y runs up. The outline runs clockwise from the top, s
 
 The tolerance is a height. Straight lines between the outline's points cut across a hollow, and hold the roller up. So at each sample, the roller is lowered onto those lines from straight above the axle. On an accepted cam it rests at your lift: never lower, and never higher by more than the tolerance, a float's rounding apart.
 
-The cam is only checked at the samples, so use plenty. 360 is a good number. Pass the lifts unrounded, and don't repeat the first one at 360 degrees. Either makes small bumps, and the cam grows until the roller can follow those too.
+The cam is only checked at the samples, so use plenty. 360 is a good number. Pass `cam_cut` the lifts unrounded, and don't repeat the first one at 360 degrees. Either makes small bumps, and the cam grows until the roller can follow those too.
 
 A call usually takes about 2 ms for 360 samples, 0.1 s for 3,600 and 11 s for 36,000, since each roller position is compared with the whole outline. Each radius is tried in turn, and one that only fails for wood in the roller's way can cost that much again, so a tolerance of 0.001 has taken 17 s for 3,600 samples. Give the box's real width, which ends a hopeless search.
 
@@ -65,7 +65,7 @@ A call usually takes about 2 ms for 360 samples, 0.1 s for 3,600 and 11 s for 36
 #include "cam.h"
 
 int main(void) {
-  // Each is an angle, a lift and a leeway. The angles rise, from 0 to below 360.
+  // Each is an angle, a lift and a leeway. The angles rise, from 0 to 360.
   cam_Mark marks[] = {{0, 0, 0.1}, {90, 12, 0.1}, {150, 12, 0.1}, {240, 0, 0.1}};
   cam_Toy toy = {.roller_radius = 5, .slope_limit = 30, .tolerance = 0.2, .min_radius = 8, .box_width = 151};
 
@@ -101,10 +101,17 @@ You get the smallest radius that passes with any allowed reach, and the least re
 | Refusal | What you're told |
 |-|-|
 | `bad_input` | The first bad argument, with the mark's position, counted from 0, or the toy's field. |
-| `no_reach` | No reach is allowed. It lists the marks that a reach of 0 misses, which are corners between whole degrees. Move them to whole degrees, or give them more leeway. |
+| `no_reach` | No reach is allowed. It lists the marks that a reach of 0 misses. They're corners between whole degrees, which you can move to whole degrees or give more leeway, or a mark at 360 that's too far from the one at 0. |
 | `no_fit` | No size fits. It gives the widest allowed reach, with the radius and offenses that `cam_cut` gives for its lifts. |
 
 An ordinary sketch takes 1 to 20 ms, and one with a million marks 0.1 s. Each allowed reach is tried at each radius in turn, so a tolerance of 0.001 has taken 0.2 s, and lifts that span two million millimeters took 21 s in a box that could hold them.
+
+### Ending at 360 degrees
+A sketch may end at 360 degrees, which is the same place on the cam as 0. You still get 361 points and 360 lifts, and any position that you're told counts the marks as you passed them.
+
+- **With no mark at 0,** the one at 360 serves as that. It may be the only mark.
+- **With a mark at 0 too,** the one at 360 repeats it, and you get the answer that you'd get without it.
+- **If those two differ** in lift or leeway, that answer could be a cam that strays from what you drew by more than the leeway. Only then is the mark kept: the last line runs to it, and the lift at 0 has to be within the leeway of both. So (0, 0), (360, 12) with a leeway of 1 isn't taken for a still bird, and gets `no_reach`. A sketch whose ends differ can take twice as long.
 
 ### Choosing a leeway
 The leeway is how far the motion may stray from your sketch, up or down, from 0.001 mm to a million. Wherever it's checked or promised, a billionth of a millimeter more is allowed for rounding, so a tie passes even at a leeway such as 0.1. The tolerance comes on top, so at a whole degree the bird may sit too low by the leeway, or too high by both together.

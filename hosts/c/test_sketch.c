@@ -58,6 +58,24 @@ static void test_accepted(void) {
   EXPECT(memcmp(outline, expected, sizeof expected) == 0);
 }
 
+static void test_ending_at_360(void) {
+  cam_Point open_outline[ROOM];
+  double open_lifts[ROOM];
+  EXPECT(is_accepted(cut(peck, 4, bird, 361, 360), 9, 3));
+  memcpy(open_outline, outline, sizeof outline);
+  memcpy(open_lifts, lifts, sizeof lifts);
+
+  cam_Mark closed[] = {peck[0], peck[1], peck[2], peck[3], {360, 0, 0.1}};
+  EXPECT(is_accepted(cut(closed, 5, bird, 361, 360), 9, 3));
+  EXPECT(memcmp(outline, open_outline, sizeof outline) == 0 && memcmp(lifts, open_lifts, sizeof lifts) == 0);
+
+  closed[4].lift = 12;
+  Result result = cut(closed, 5, bird, 361, 360);
+  EXPECT(is_refused(result, cam_SketchProblem_no_reach));
+  EXPECT(result.failed.no_reach.size == 1 && result.failed.no_reach.data[0] == 4);
+  cam_drop_SketchProblem(&result.failed);
+}
+
 static void test_no_fit(void) {
   cam_Mark drop[] = {{0, 0, 1}, {340, 12, 1}};
   cam_Toy toy = bird;
@@ -111,16 +129,22 @@ static void test_a_full_search_is_quick(void) {
 
 // More marks along the peck's lines don't change its cam.
 static void test_many_marks(void) {
-  static cam_Mark marks[MANY_MARKS];
-  for (int i = 0; i < MANY_MARKS; i++) {
+  static cam_Mark marks[MANY_MARKS + 1];
+  for (int i = 0; i <= MANY_MARKS; i++) {
     double angle = 360.0 * i / MANY_MARKS;
     marks[i] = (cam_Mark){angle, fmax(0, fmin(12, fmin(angle, 240 - angle) * 12 / 90)), 0.1};
   }
   EXPECT(is_accepted(cut(marks, MANY_MARKS, bird, 361, 360), 9, 3));
+  EXPECT(is_accepted(cut(marks, MANY_MARKS + 1, bird, 361, 360), 9, 3));
+
+  // The last mark is now too tight for any easing, so the sketch is searched twice.
+  marks[MANY_MARKS].leeway = 0.01;
+  EXPECT(is_accepted(cut(marks, MANY_MARKS + 1, bird, 361, 360), 33, 0));
 }
 
 int main(void) {
   test_accepted();
+  test_ending_at_360();
   test_no_fit();
   test_no_reach();
   test_bad_input();
