@@ -6,7 +6,9 @@ must not panic
 
 import ./point { Point }
 import ./profile { Profile, headroom_only_shrinks, min_samples }
-import ./sketch { Mark, Motion, Reach, Sketch, degrees, max_reach }
+import ./sketch {
+  Mark, Motion, Reach, Sketch, degrees, has_repeat, is_closed, keeps_repeat, max_reach,
+}
 
 part cut_sketch
 

@@ -66,10 +66,11 @@ export fn cut_sketch(marks: [Mark], toy: Toy, edit outline: [Point], edit lifts:
   // The lifts are those of the reach that's named, and never stray by more than the leeway and
   // a billionth of a millimeter.
   claim if succeeds {
-    identical(lifts[..360], Sketch.new(marks).eased_lifts(result.reach))
+    identical(lifts[..360], sketch_to_cut(marks, toy).eased_lifts(result.reach))
   }
 
   claim if succeeds { Sketch.new(marks).is_followed_by(lifts[..360]) }
+  claim if succeeds { is_allowed(sketch_to_cut(marks, toy), result.reach) }
 
   // The radius and the outline are what `cut` is proved to give for those lifts.
   claim if succeeds {
@@ -85,34 +86,34 @@ export fn cut_sketch(marks: [Mark], toy: Toy, edit outline: [Point], edit lifts:
   // No allowed reach gives a smaller radius, and no lesser one gives the same.
   claim if succeeds {
     every reach in 0..=45 {
-      if is_allowed(Sketch.new(marks), reach) {
-        needs_at_least(Sketch.new(marks).eased_lifts(reach), toy, result.radius)
+      if is_allowed(sketch_to_cut(marks, toy), reach) {
+        needs_at_least(sketch_to_cut(marks, toy).eased_lifts(reach), toy, result.radius)
           and (reach >= result.reach
-            or not works(Sketch.new(marks).eased_lifts(reach), toy, result.radius))
+            or not works(sketch_to_cut(marks, toy).eased_lifts(reach), toy, result.radius))
       }
     }
   }
 
   // If it says that no reach is allowed, then none is, and it lists what a reach of 0 misses.
   claim if fails :no_reach(missed) {
-    drawn = Sketch.new(marks)
+    drawn = sketch_to_cut(marks, toy)
     every reach in 0..=45 { not is_allowed(drawn, reach) }
-      and missed
-        == range_list(0, marks.size).filter(at => not drawn.is_met_at(at, drawn.eased_lifts(0)))
+      and missed == range_list(0, drawn.marks.size)
+        .filter(at => not drawn.is_met_at(at, drawn.eased_lifts(0)))
   }
 
   // If it says that none fits, then no radius would have with any allowed reach.
   claim if fails :no_fit(widest) {
     every reach in 0..=45 {
-      if is_allowed(Sketch.new(marks), reach) {
-        reach <= widest.reach and never_works(Sketch.new(marks).eased_lifts(reach), toy)
+      if is_allowed(sketch_to_cut(marks, toy), reach) {
+        reach <= widest.reach and never_works(sketch_to_cut(marks, toy).eased_lifts(reach), toy)
       }
     }
   }
 
   claim if fails :no_fit(widest) {
-    eased = Sketch.new(marks).eased_lifts(widest.reach)
-    is_allowed(Sketch.new(marks), widest.reach)
+    eased = sketch_to_cut(marks, toy).eased_lifts(widest.reach)
+    is_allowed(sketch_to_cut(marks, toy), widest.reach)
       and if Profile.new(eased, widest.misfit.radius, toy.roller_radius).outline() returns _ {
         is_misfit_of(widest.misfit, eased, toy)
       }
@@ -242,16 +243,49 @@ fn find_sketch_mistake(
 fn sketch_to_cut(marks: [Mark], toy: Toy) -> Sketch {
   proved require are_sound_marks(marks) and is_sound_toy(toy)
 
+  // Only a repeat is ever left out, and an exact one always is.
+  claim identical(result.marks, marks)
+    or has_repeat(marks) and identical(result.marks, marks[..marks.size - 1])
+  claim if is_closed(marks) { identical(result.marks, marks[..marks.size - 1]) }
+
+  // The cam that's then cut keeps to every mark, and a repeat is only kept for the sake of that.
+  claim not cam_strays(result, toy, marks)
+  claim if has_repeat(marks) and result.marks.size == marks.size {
+    cam_strays(Sketch.new(marks[..marks.size - 1]), toy, marks)
+  }
+
   whole = Sketch.new(marks)
   (first, last) = (marks[0], marks[marks.size - 1])
   if not (first.angle == 0.0 and last.angle == 360.0) { return whole }
 
   shortened = Sketch.new(marks[..marks.size - 1])
-  if last.lift == first.lift and last.leeway == first.leeway { return shortened }
+  if last.lift == first.lift and last.leeway == first.leeway {
+    prove every easing in allowed_easings(shortened) { whole.is_followed_by(easing.lifts) } by {
+      keeps_repeat(whole, shortened, easing.lifts)
+    }
+
+    return shortened
+  }
 
   easings = allowed_easings(shortened)
   (_, at) = choose_easing(easings, toy) else return shortened
   if whole.allows(easings[at].lifts) { shortened } else { whole }
+}
+
+// `cut_sketch` takes a closed sketch just as it takes one without the last mark.
+pub proof fn closing_changes_nothing(marks: [Mark], toy: Toy) {
+  require are_sound_marks(marks), is_sound_toy(toy), is_closed(marks)
+
+  claim are_sound_marks(marks[..marks.size - 1])
+  claim identical(sketch_to_cut(marks, toy), sketch_to_cut(marks[..marks.size - 1], toy))
+}
+
+// A cam is cut from `drawn`, and its motion is outside the leeway of `marks`.
+fn cam_strays(drawn: Sketch, toy: Toy, marks: [Mark]) -> Bool {
+  proved require are_sound_marks(marks)
+
+  easings = allowed_easings(drawn)
+  choose_easing(easings, toy) is some((_, at)) and not Sketch.new(marks).allows(easings[at].lifts)
 }
 
 data Easing { reach: Reach, lifts: Motion }

@@ -1,6 +1,8 @@
 // A motion that's drawn as marks joined by straight lines, and how far it may be eased. It knows
 // nothing of cams.
 
+part proofs/closed_sketch
+
 // A sketch is read at each whole degree.
 pub const degrees = 360
 pub const max_reach = 45
@@ -91,6 +93,16 @@ pub proof fn keeps_pose(drawn: Sketch, lifts: [F64], at: Size, degree: Size) {
   prove lift_at(lifts, drawn.marks[at].angle) == lifts[degree % 360]
 }
 
+// There's a mark at 0 degrees, and one at 360.
+pub spec fn has_repeat(marks: [Mark]) -> Bool {
+  marks.size >= 2 and marks[0].angle == 0.0 and marks[marks.size - 1].angle == 360.0
+}
+
+// The marks end at 360 degrees just as they began at 0.
+pub spec fn is_closed(marks: [Mark]) -> Bool {
+  has_repeat(marks) and marks[marks.size - 1] == Mark { ..marks[0], angle: 360.0 }
+}
+
 // Returns the position of each mark where the motion is outside the leeway.
 pub fn Sketch.marks_missed_by(self, lifts: Motion) -> List<Size> {
   claim result == range_list(0, @marks.size).filter(at => not @is_met_at(at, lifts))
@@ -109,7 +121,7 @@ pub fn Sketch.marks_missed_by(self, lifts: Motion) -> List<Size> {
 pub fn Sketch.read_at(self, degree: Degree) -> Mark {
   angle = F64(degree)
   (first, last) = (@marks[0], @marks[@marks.size - 1])
-  next = @marks.partition_point(mark => mark.angle <= angle)
+  next = @first_past(angle)
   start = if next > 0 { @marks[next - 1] } else { Mark { ..last, angle: last.angle - 360.0 } }
   end = if next < @marks.size { @marks[next] } else { Mark { ..first, angle: first.angle + 360.0 } }
 
@@ -120,6 +132,10 @@ pub fn Sketch.read_at(self, degree: Degree) -> Mark {
     lift: start.lift + (end.lift - start.lift) * along / span,
     leeway: start.leeway + (end.leeway - start.leeway) * along / span,
   }
+}
+
+fn Sketch.first_past(self, angle: F64) -> Size {
+  @marks.partition_point(mark => mark.angle <= angle)
 }
 
 fn Mark.allows(self, lift: F64) -> Bool { (lift - @lift).abs() <= @leeway + rounding_margin }
