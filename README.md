@@ -150,7 +150,8 @@ Of `cam_cut`:
 - A call ends, and doesn't panic. It can still stop the program if memory runs out, or if `outline` overlaps another argument.
 
 Of `cam_cut_sketch`, where reading the sketch, easing it and joining the lifts are also as the library works them out:
-- The lifts that you get are those of the reach that's named, and are within the leeway, and its billionth, at every whole degree and every mark. For a mark on a whole degree, that doesn't depend on those formulas.
+- The lifts that you get are those of the reach that's named, and are within the leeway, and its billionth, at every whole degree and every mark that you passed, even one at 360 that was left out. For a mark on a whole degree, that doesn't depend on those formulas.
+- No mark is left out but one at 360 that repeats one at 0, and that's only kept if the cam without it would stray from your sketch. So a closed sketch is cut from the very same marks with its last one as without. The reaches, radii and refusals here are those of the marks that are cut from.
 - The radius is the smallest that passes for those lifts, and the outline is that cam's, just as for `cam_cut`. No allowed reach gives a smaller radius, and no lesser one gives the same.
 - "No reach" is only reported if none is allowed. It lists exactly the marks that a reach of 0 misses, in order. That there's at least one is only tested.
 - "No fit" is only reported if no radius passes with any allowed reach. It names the widest allowed reach, with the radius and offenses that `cam_cut` gives for it.
@@ -162,7 +163,9 @@ Of `cam_cut_sketch`, where reading the sketch, easing it and joining the lifts a
   - a roller that's lowered onto the outline rests at each sample's lift, never lower, and never higher by more than the tolerance;
   - the outline keeps the slope limit at the samples, both at its points and where that roller rests, stays in the box and never crosses itself;
   - a plain version finds the same radius and outline, or the same offenses, slopes and reasons.
-- That a sketch is read, eased and joined as described above. sketch.tests has examples that were worked by hand. tests/sketches.tests compares every kind of answer with a plain version's, on generated sketches of up to eight marks and on a tracing.
+- That a sketch is read, eased and joined as described above. sketch.tests has examples that were worked by hand. tests/sketches.tests compares every kind of answer with a plain version's, on generated sketches of up to eight marks, with and without one at 360, and on a tracing.
+- That a mark at 360 shapes the motion as one at 0 would, if there's none there, and that a closed sketch's answer matches the open one's in every number.
+- That a billionth is enough for a tie to pass, at heights from minus to plus a million millimeters.
 - That rounding doesn't spoil a still bird's disc, for rollers, tolerances and slope limits of any size that's accepted, and radii of up to 100 mm.
 - The figures in "Where the promises stop", which are measured on those examples alone.
 - The C interface, the demo and the examples above, which test/hosts.sh builds and runs.
