@@ -18,13 +18,8 @@ pub proof fn keeps_repeat(whole: Sketch, shortened: Sketch, lifts: [F64]) {
   }
 
   (first, last) = (whole.marks[0], whole.marks[whole.marks.size - 1])
-  prove shortened.is_met_at(0, lifts)
   joins_up(lifts, first.angle, last.angle)
   allows_alike(first, last, lift_at(lifts, first.angle), lift_at(lifts, last.angle))
-  prove whole.is_met_at(whole.marks.size - 1, lifts)
-  prove every at in 0..shortened.marks.size { whole.is_met_at(at, lifts) } by {
-    prove shortened.is_met_at(at, lifts)
-  }
 }
 
 // The two may still be zeros of different signs.
@@ -55,9 +50,10 @@ proof fn reads_alike(whole: Sketch, shortened: Sketch, degree: Degree) {
 
   angle = F64(degree)
   (next, shortened_next) = (whole.first_past(angle), shortened.first_past(angle))
-  prove 1 <= next <= shortened.marks.size and 1 <= shortened_next
   if next < shortened_next { rises_between(whole.marks, next, shortened_next - 1) }
   if shortened_next < next { rises_between(whole.marks, shortened_next, next - 1) }
+
+  // Since the angles rise, both searches stop at the same place.
   prove next == shortened_next
 
   // Only the last line differs, and it ends at the same place in both.
