@@ -148,8 +148,8 @@ fn lift_at(lifts: [F64], angle: F64) -> F64 {
     if angle == F64(whole) { result == lifts[whole % degrees] or result.is_nan() }
   }
 
-  degree = angle.to_int(0, degrees) else never
-  (start, end) = (lifts[degree % degrees], lifts[(degree + 1) % degrees])
+  degree = angle.to_int(0, degrees - 1) else return lifts[0]  // 360 is the same place as 0.
+  (start, end) = (lifts[degree], lifts[(degree + 1) % degrees])
   start + (end - start) * (angle - F64(degree))
 }
 

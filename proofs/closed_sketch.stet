@@ -18,7 +18,12 @@ pub proof fn keeps_repeat(whole: Sketch, shortened: Sketch, lifts: [F64]) {
   }
 
   (first, last) = (whole.marks[0], whole.marks[whole.marks.size - 1])
-  joins_up(lifts, first.angle, last.angle)
+
+  // The lifts pass both marks at the same height.
+  prove shortened.is_met_at(0, lifts)
+  prove first.angle == F64(0) and last.angle == F64(360)
+  prove lift_at(lifts, first.angle) == lifts[0]
+  prove lift_at(lifts, last.angle) == lifts[0]
   allows_alike(first, last, lift_at(lifts, first.angle), lift_at(lifts, last.angle))
 }
 
@@ -30,15 +35,6 @@ proof fn allows_alike(a: Mark, b: Mark, lift_a: F64, lift_b: F64) {
   require (lift_a - a.lift).abs() <= a.leeway + 1e-9
 
   claim (lift_b - b.lift).abs() <= b.leeway + 1e-9
-}
-
-proof fn joins_up(lifts: [F64], start: F64, end: F64) {
-  require lifts.size == 360, start == 0.0, end == 360.0
-
-  claim is_alike(lift_at(lifts, start), lift_at(lifts, end))
-
-  prove start.to_int(0, 360) == some(0)
-  prove end.to_int(0, 360) == some(360)
 }
 
 proof fn reads_alike(whole: Sketch, shortened: Sketch, degree: Degree) {
