@@ -46,8 +46,6 @@ proof fn reads_alike(whole: Sketch, shortened: Sketch, degree: Degree) {
 
   angle = F64(degree)
   (next, shortened_next) = (whole.first_past(angle), shortened.first_past(angle))
-  if next < shortened_next { rises_between(whole.marks, next, shortened_next - 1) }
-  if shortened_next < next { rises_between(whole.marks, shortened_next, next - 1) }
 
   // Since the angles rise, both searches stop at the same place.
   prove next == shortened_next
@@ -70,12 +68,4 @@ proof fn runs_alike(start: F64, a: F64, b: F64, along: F64, span: F64) {
 
 spec fn is_rising(marks: [Mark]) -> Bool {
   every at in 1..marks.size { marks[at - 1].angle < marks[at].angle }
-}
-
-proof fn rises_between(marks: [Mark], first: Int, last: Int) {
-  require is_rising(marks), 0 <= first <= last < marks.size
-
-  claim first == last or marks[first].angle < marks[last].angle
-
-  if first < last { rises_between(marks, first, last - 1) }
 }
