@@ -137,7 +137,7 @@ A size passes if every sample is free of these. An offense says which of them it
 - **Rounding can decide the answer** for a cam that's many meters across, if the tolerance is near its finest.
 
 ## What's proved
-These hold for every input. Slopes, bends, heights and distances here are as the library works them out, in floating point. The claims use the same formulas as the code, so a wrong formula would leave them all true.
+These hold for every input, but they take the library's floating-point formulas on trust: those for slopes, bends, heights and distances, and those that read a sketch, ease it and join its lifts. A wrong formula could leave them all true, so the formulas are tested, as the next section says.
 
 Of `cam_cut`:
 - An accepted outline is closed, and each point is clockwise of the one before. The rest of the array is untouched.
@@ -149,14 +149,17 @@ Of `cam_cut`:
 - Arguments are refused exactly when they're out of range, and the first bad one is named, in the order that NOTES.md gives. No failure touches the array.
 - A call ends, and doesn't panic. It can still stop the program if memory runs out, or if `outline` overlaps another argument.
 
-Of `cam_cut_sketch`, where reading the sketch, easing it and joining the lifts are also as the library works them out:
-- The lifts that you get are those of the reach that's named, and are within the leeway, and its billionth, at every whole degree and every mark that you passed, even one at 360 that was left out. For a mark on a whole degree, that doesn't depend on those formulas.
-- No mark is left out but one at 360 that repeats one at 0, and that's only kept if the cam without it would stray from your sketch. So a closed sketch is cut from the very same marks with its last one as without. The reaches, radii and refusals here are those of the marks that are cut from.
-- The radius is the smallest that passes for those lifts, and the outline is that cam's, just as for `cam_cut`. No allowed reach gives a smaller radius, and no lesser one gives the same.
+Of `cam_cut_sketch`:
+- The lifts that you get are within the leeway, and its billionth, at every whole degree and at every mark that you passed, even one at 360 that was left out.
+- They're the lifts of the reach that's named. The outline is that of the smallest cam that passes for them, just as for `cam_cut`.
+- No allowed reach gives a smaller radius, and no lesser one gives the same.
 - "No reach" is only reported if none is allowed. It lists exactly the marks that a reach of 0 misses, in order. That there's at least one is only tested.
 - "No fit" is only reported if no radius passes with any allowed reach. It names the widest allowed reach, with the radius and offenses that `cam_cut` gives for it.
+- Every mark is used, except that one at 360 is left out if there's one at 0 too. It's always left out if the two have the same lift and leeway. If they differ, it's kept only if the cam without it would stray from your sketch.
 - Arguments are refused exactly when they're out of range, and the first bad one is named. No failure touches either array, and no call touches their spare room.
 - A call ends, and doesn't panic. It can still stop the program if memory runs out, or if either array overlaps another argument.
+
+**If your marks at 0 and 360 differ, less is proved.** The cam still passes, and keeps to your leeway. But the smallest radius and the two refusals are only proved for the sketch that was used, which is yours either with its last mark or without. The other one may have a smaller cam, or one that fits when you're told that none does, and "no reach" doesn't list a mark that was left out. That more leeway never makes the cam larger isn't proved, and for such a sketch it can fail, as REVIEWS.md shows. To avoid all this, end with the lift and leeway that you began with.
 
 ## What's only tested
 - That the formulas describe real wood. profile.tests compares them with textbook cams. tests/workshop.tests cuts cams for generated toys, with 3 to 60 samples and with 360, rollers of 0.5 to 15 mm and boxes of up to 240 mm, and uses none of the library's geometry to check that:
