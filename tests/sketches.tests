@@ -144,6 +144,71 @@ test "a repeat that differs doesn't change a refusal" {
   }) fails SketchProblem.no_fit(EasedMisfit { reach: 8, misfit: Misfit { radius: 48, .. } })
 }
 
+test "more leeway doesn't lose the cam of a sketch whose ends differ" {
+  poses = [(0.0, 0.0), (40.0, 8.0), (230.0, 0.0), (340.0, 6.0), (360.0, -0.1)]
+  drawing = draw(ruled(poses, each(0.1, 0.2)))
+  expect drawing.choice() == (67, 0) and drawing.has_lift(0, 0.0) and drawing.has_lift(350, 3.0)
+}
+
+test "nor does it make the cam larger, where the last mark helps" {
+  poses = [(0.0, 10.0), (100.0, 9.0), (260.0, 12.0), (290.0, 10.0), (330.0, 3.0), (360.0, 9.0)]
+  drawing = draw(ruled(poses, each(0.8, 1.0)))
+  expect drawing.choice() == (14, 8) and drawing.has_lift(0, 9.2444) and drawing.has_lift(350, 7.0)
+}
+
+fn drop_past_the_start() -> List<Mark> {
+  ruled([(0.0, 0.0), (60.0, 6.0), (340.0, 10.0), (360.0, -1.5)], 2.0)
+}
+
+test "a smaller starting radius doesn't lose the cam, or make it larger" {
+  toy = Toy { ..bird, min_radius: each(8, 43), box_width: each(111, 151) }
+  drawing = draw(drop_past_the_start(), toy)
+  expect drawing.choice() == (43, 4) and drawing.has_lift(0, 0.48) and drawing.has_lift(350, 5.0)
+}
+
+fn misfit_of(marks: [Mark], toy: Toy = bird) -> EasedMisfit {
+  drawing = draw(marks, toy) catch SketchProblem.no_fit(widest) { return widest }
+  panic("a radius of {drawing.radius} fits")
+}
+
+test "if no size fits, the reach that's named keeps to the last mark too" {
+  widest = misfit_of(drop_past_the_start(), Toy { ..bird, box_width: 81 })
+  expect widest.reach == 9 and widest.misfit.radius == 30
+  expect widest.misfit.offenses.map(offense => offense.sample) == List.filled_by(14, i => 343 + i)
+}
+
+test "a last mark that can't be met is listed, whatever the box" {
+  marks = ruled([(0.0, 0.0), (350.0, 12.0), (360.0, 12.0)], 1.0)
+  expect draw(marks, Toy { ..bird, box_width: each(151, 301) }) fails SketchProblem.no_reach([2])
+}
+
+test "it's listed with the other marks that are missed" {
+  marks = step_between_degrees() + ruled([(360.0, 12.0)], 0.5)
+  expect draw(marks) fails SketchProblem.no_reach([1, 2, 4])
+}
+
+test "a nearly still bird only moves if its last mark needs it to" {
+  still = draw(ruled([(0.0, 0.0), (360.0, 0.5)], 1.0))
+  expect still.choice() == (8, 0) and still.lifts == List.filled(360, 0.0)
+  moving = draw(ruled([(0.0, 0.0), (360.0, 1.5)], 1.0))
+  expect moving.choice() == (8, 13) and moving.has_lift(0, 0.6964)
+}
+
+fn tracing_a_pixel_off(leeway: F64) -> List<Mark> {
+  poses = List.filled_by(360, degree => {
+    lift = 10.0 * F64(degree + 20).to_radians().sin()
+    (F64(degree), (lift / 0.25).round() * 0.25)
+  })
+
+  ruled(poses + [(360.0, 3.75)], leeway)
+}
+
+test "a tracing whose ends are a pixel apart needs two pixels of leeway" {
+  widest = misfit_of(tracing_a_pixel_off(0.25))
+  expect widest.reach == 0 and widest.misfit.radius == 55
+  expect draw(tracing_a_pixel_off(0.5)).choice() == (8, 5)
+}
+
 // A reach of 1 takes just 0.1 mm off each corner.
 test "a tie passes at a leeway that a float can't hold" {
   poses = [(0.0, 0.0), (30.0, 12.0), (90.0, 12.0), (120.0, 0.0)]
