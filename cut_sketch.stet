@@ -63,14 +63,17 @@ export fn cut_sketch(marks: [Mark], toy: Toy, edit outline: [Point], edit lifts:
     identical(outline[361..], (old outline)[361..]) and identical(lifts[360..], (old lifts)[360..])
   }
 
-  // The lifts are those of the reach that's named, and never stray by more than the leeway and
-  // a billionth of a millimeter.
-  claim if succeeds {
-    identical(lifts[..360], sketch_to_cut(marks, toy).eased_lifts(result.reach))
-  }
-
+  // The lifts never stray from any of the sketch by more than the leeway and a billionth of
+  // a millimeter.
   claim if succeeds { Sketch.new(marks).is_followed_by(lifts[..360]) }
-  claim if succeeds { is_allowed(sketch_to_cut(marks, toy), result.reach) }
+
+  // They're those of the reach that's named, and are read without a repeat if that does as well.
+  claim if succeeds {
+    can_omit = gives_cam(Sketch.new(marks), result.reach, :without_repeat, toy, result.radius)
+    ending: Ending = if can_omit { :without_repeat } else { :with_repeat }
+    identical(lifts[..360], motion(Sketch.new(marks), result.reach, ending))
+      and gives_cam(Sketch.new(marks), result.reach, ending, toy, result.radius)
+  }
 
   // The radius and the outline are what `cut` is proved to give for those lifts.
   claim if succeeds {
@@ -83,37 +86,46 @@ export fn cut_sketch(marks: [Mark], toy: Toy, edit outline: [Point], edit lifts:
       )
   }
 
-  // No allowed reach gives a smaller radius, and no lesser one gives the same.
+  // No allowed easing gives a smaller radius, and no lesser reach gives the same.
   claim if succeeds {
     every reach in 0..=45 {
-      if is_allowed(sketch_to_cut(marks, toy), reach) {
-        needs_at_least(sketch_to_cut(marks, toy).eased_lifts(reach), toy, result.radius)
-          and (reach >= result.reach
-            or not works(sketch_to_cut(marks, toy).eased_lifts(reach), toy, result.radius))
+      every smaller in toy.min_radius..result.radius {
+        not has_cam(Sketch.new(marks), reach, toy, smaller)
       }
     }
+  }
+
+  claim if succeeds {
+    every lesser in 0..result.reach { not has_cam(Sketch.new(marks), lesser, toy, result.radius) }
   }
 
   // If it says that no reach is allowed, then none is, and it lists what a reach of 0 misses.
   claim if fails :no_reach(missed) {
-    drawn = sketch_to_cut(marks, toy)
-    every reach in 0..=45 { not is_allowed(drawn, reach) }
-      and missed == range_list(0, drawn.marks.size)
-        .filter(at => not drawn.is_met_at(at, drawn.eased_lifts(0)))
+    every reach in 0..=45 { not allows_reach(Sketch.new(marks), reach) }
+      and missed == missed_marks(Sketch.new(marks))
   }
 
-  // If it says that none fits, then no radius would have with any allowed reach.
-  claim if fails :no_fit(widest) {
+  // If it says that none fits, then no radius would have with any allowed easing.
+  claim if fails :no_fit(_) {
     every reach in 0..=45 {
-      if is_allowed(sketch_to_cut(marks, toy), reach) {
-        reach <= widest.reach and never_works(sketch_to_cut(marks, toy).eased_lifts(reach), toy)
+      every radius: Int {
+        radius < toy.min_radius or not has_cam(Sketch.new(marks), reach, toy, radius)
       }
     }
   }
 
+  // The offenses are those of the widest allowed reach, without a repeat if that's allowed.
   claim if fails :no_fit(widest) {
-    eased = sketch_to_cut(marks, toy).eased_lifts(widest.reach)
-    is_allowed(sketch_to_cut(marks, toy), widest.reach)
+    every reach in 0..=45 {
+      reach <= widest.reach or not allows_reach(Sketch.new(marks), reach)
+    }
+  }
+
+  claim if fails :no_fit(widest) {
+    can_omit = is_allowed(Sketch.new(marks), widest.reach, :without_repeat)
+    ending: Ending = if can_omit { :without_repeat } else { :with_repeat }
+    eased = motion(Sketch.new(marks), widest.reach, ending)
+    is_allowed(Sketch.new(marks), widest.reach, ending)
       and if Profile.new(eased, widest.misfit.radius, toy.roller_radius).outline() returns _ {
         is_misfit_of(widest.misfit, eased, toy)
       }
@@ -145,8 +157,42 @@ export fn cut_sketch(marks: [Mark], toy: Toy, edit outline: [Point], edit lifts:
   EasedCam { radius, reach: easings[at].reach }
 }
 
-spec fn is_allowed(drawn: Sketch, reach: Reach) -> Bool {
-  drawn.is_followed_by(drawn.eased_lifts(reach))
+// A mark at 360 degrees is a repeat if there's one at 0 too, even if they differ. If there's no
+// repeat, both endings give the same motion.
+type Ending = without_repeat | with_repeat
+
+spec fn motion(drawn: Sketch, reach: Reach, ending: Ending) -> [F64] {
+  opaque
+
+  claim result.size == 360
+
+  if has_repeat(drawn.marks) and ending == :without_repeat {
+    Sketch.new(drawn.marks[..drawn.marks.size - 1]).eased_lifts(reach)
+  } else {
+    drawn.eased_lifts(reach)
+  }
+}
+
+// However the motion was read, it has to follow the whole sketch.
+spec fn is_allowed(drawn: Sketch, reach: Reach, ending: Ending) -> Bool {
+  drawn.is_followed_by(motion(drawn, reach, ending))
+}
+
+spec fn allows_reach(drawn: Sketch, reach: Reach) -> Bool {
+  is_allowed(drawn, reach, :without_repeat) or is_allowed(drawn, reach, :with_repeat)
+}
+
+spec fn gives_cam(drawn: Sketch, reach: Reach, ending: Ending, toy: Toy, radius: Int) -> Bool {
+  is_allowed(drawn, reach, ending) and works(motion(drawn, reach, ending), toy, radius)
+}
+
+spec fn has_cam(drawn: Sketch, reach: Reach, toy: Toy, radius: Int) -> Bool {
+  gives_cam(drawn, reach, :without_repeat, toy, radius)
+    or gives_cam(drawn, reach, :with_repeat, toy, radius)
+}
+
+spec fn missed_marks(drawn: Sketch) -> [Int] {
+  range_list(0, drawn.marks.size).filter(at => not drawn.is_met_at(at, drawn.eased_lifts(0)))
 }
 
 spec fn needs_at_least(lifts: [F64], toy: Toy, radius: Int) -> Bool {
@@ -309,11 +355,11 @@ spec fn lists_allowed(easings: [Easing], drawn: Sketch, end: Int) -> Bool {
   end <= max_reach + 1
     and every easing in easings {
       easing.reach < end
-        and is_allowed(drawn, easing.reach)
+        and drawn.is_followed_by(drawn.eased_lifts(easing.reach))
         and identical(easing.lifts, drawn.eased_lifts(easing.reach))
     }
     and every reach in 0..end {
-      if is_allowed(drawn, reach) {
+      if drawn.is_followed_by(drawn.eased_lifts(reach)) {
         any easing in easings { easing.reach == reach }
       }
     }

@@ -376,39 +376,50 @@ fn plainly_follows(lifts: [F64], marks: [Mark], readings: [Mark]) -> Bool {
   not strays.has(true) and plainly_missed(marks, lifts).is_empty()
 }
 
-// What `cut` makes of one allowed reach.
-data Trial { reach: Int, lifts: List<F64>, radius: Int, offenses: List<Offense> }
+// What `cut` makes of one allowed easing.
+data Trial {
+  reach: Int,
+  has_last_mark: Bool,
+  lifts: List<F64>,
+  radius: Int,
+  offenses: List<Offense>,
+}
 
-fn try_each_reach(marks: [Mark], toy: Toy) -> List<Trial> {
-  readings = plainly_read(marks)
+// If there are marks at both 0 and 360 degrees, the motion is also read without the last. Either
+// has to follow all the marks.
+fn try_each_easing(marks: [Mark], toy: Toy) -> List<Trial> {
+  whole = plainly_read(marks)
+  var motions: List<(Bool, List<Mark>)> = [(true, whole)]
+  if [0.0, 360.0].all(end => marks.any(mark => mark.angle == end)) {
+    motions.push((false, plainly_read(marks.filter(mark => mark.angle < 360.0))))
+  }
+
   var trials = List<Trial>(), outline = List.filled(361, old_point)
-  for reach in 0..=45 {
-    lifts = plainly_eased(readings, reach)
-    if not plainly_follows(lifts, marks, readings) { continue }
+  for (has_last_mark, readings) in motions {
+    for reach in 0..=45 {
+      lifts = plainly_eased(readings, reach)
+      if not plainly_follows(lifts, marks, whole) { continue }
 
-    radius = cut(lifts, toy, edit outline) catch :no_fit(misfit) {
-      trials.push(Trial { reach, lifts, radius: misfit.radius, offenses: misfit.offenses })
-      continue
+      radius = cut(lifts, toy, edit outline) catch :no_fit(Misfit { radius, offenses }) {
+        trials.push(Trial { reach, has_last_mark, lifts, radius, offenses })
+        continue
+      }
+
+      trials.push(Trial { reach, has_last_mark, lifts, radius, offenses: [] })
     }
-
-    trials.push(Trial { reach, lifts, radius, offenses: [] })
   }
 
   trials
 }
 
 fn best_of(trials: [Trial]) -> Trial? {
-  trials.filter(trial => trial.offenses.is_empty()).min_by(trial => (trial.radius, trial.reach))
+  trials
+    .filter(trial => trial.offenses.is_empty())
+    .min_by(trial => (trial.radius, trial.reach, trial.has_last_mark))
 }
 
-// A mark at 360 degrees repeats one at 0, and only counts if the cam without it would stray.
-fn marks_that_count(marks: [Mark], toy: Toy) -> List<Mark> {
-  if not marks.any(mark => mark.angle == 0.0) { return marks }
-  others = marks.filter(mark => mark.angle < 360.0)
-  if others.size == marks.size { return marks }
-
-  best = best_of(try_each_reach(others, toy)) else return others
-  if plainly_follows(best.lifts, marks, plainly_read(marks)) { others } else { marks }
+fn widest_of(trials: [Trial]) -> Trial? {
+  trials.min_by(trial => (-trial.reach, trial.has_last_mark))
 }
 
 fn expect_same_misfit(widest: EasedMisfit, trial: Trial) {
@@ -423,16 +434,18 @@ fn expect_same_misfit(widest: EasedMisfit, trial: Trial) {
 type Outcome = as_drawn | eased | out_of_reach | too_large
 
 fn compare_with_plain_version(marks: [Mark], toy: Toy) -> Outcome {
-  counted = marks_that_count(marks, toy)
-  trials = try_each_reach(counted, toy)
+  compare_with_trials(marks, toy, try_each_easing(marks, toy))
+}
+
+fn compare_with_trials(marks: [Mark], toy: Toy, trials: [Trial]) -> Outcome {
   drawing = draw(marks, toy) catch SketchProblem(problem) {
     expect best_of(trials) is none
     if problem is :no_fit(widest) {
-      expect_same_misfit(widest, trials.last() else panic("no reach is allowed"))
+      expect_same_misfit(widest, widest_of(trials) else panic("no reach is allowed"))
       return :too_large
     }
 
-    missed = plainly_missed(counted, plainly_eased(plainly_read(counted), 0))
+    missed = plainly_missed(marks, plainly_eased(plainly_read(marks), 0))
     expect trials.is_empty() and not missed.is_empty()
     expect problem is :no_reach(listed) and listed == missed
     return :out_of_reach
@@ -504,18 +517,91 @@ fn any_marks_from_0(edit rng: random.Rng) -> List<Mark> {
 
 test "so it does if the marks at 0 and 360 degrees differ" {
   set_time_limit(120s)
-  var rng = random.new(1), kept = 0, left_out = 0
-  for _ in 0..80 {
+  var rng = random.new(1), kept = 0, left_out = 0, outcomes = List<Outcome>()
+  for _ in 0..120 {
     var marks = closed(any_marks_from_0(edit rng))
     edit last = marks[marks.size - 1]
     last.lift += last.leeway * (2.0 * rng.float() - 1.0)
     last.leeway = 0.001 + 2.0 * last.leeway * rng.float()
     toy = any_toy(edit rng)
-    _ = compare_with_plain_version(marks, toy)
-    if marks_that_count(marks, toy).size == marks.size { kept += 1 } else { left_out += 1 }
+    trials = try_each_easing(marks, toy)
+    outcomes.push(compare_with_trials(marks, toy, trials))
+    if best_of(trials) is some(best) {
+      if best.has_last_mark { kept += 1 } else { left_out += 1 }
+    }
   }
 
   expect kept >= 10 and left_out >= 10
+  for kind in Outcome.all { expect outcomes.count(outcome => outcome == kind) >= 5 }
+}
+
+// The last line is steep, so the step between the two ends changes the cam.
+fn any_marks_ending_off(edit rng: random.Rng, leeway: F64) -> List<Mark> {
+  poses = [
+    (0.0, 0.0),
+    (F64(60 + 10 * rng.below(10)), F64(rng.below(11))),
+    (F64(160 + 10 * rng.below(15)), F64(rng.below(11))),
+    (F64(310 + 10 * rng.below(5)), F64(5 + rng.below(6))),
+    (360.0, [-2.0, -1.5, -1.0, 1.0, 1.5, 2.0][rng.below(6)]),
+  ]
+
+  ruled(poses, leeway)
+}
+
+fn radius_if_any(marks: [Mark], toy: Toy = bird) -> Int? {
+  drawing = draw(marks, toy) catch SketchProblem(_) { return none }
+  drawing.radius
+}
+
+test "more leeway never loses a cam or makes it larger" {
+  set_time_limit(120s)
+  var rng = random.new(1), compared = 0
+  for _ in 0..100 {
+    var marks = any_marks_ending_off(edit rng, 1.0), smallest: Int? = none
+    for (leeway, last_leeway) in [(1.0, 0.5), (2.0, 0.5), (2.0, 1.0), (2.0, 4.0)] {
+      for edit mark in marks {
+        mark.leeway = if mark.angle < 360.0 { leeway } else { last_leeway }
+      }
+
+      looser = radius_if_any(marks)
+      if smallest is some(before) {
+        expect looser is some(radius) and radius <= before
+        compared += 1
+      }
+
+      smallest = looser
+    }
+  }
+
+  expect compared >= 50
+}
+
+test "starting from just below the answer finds nothing that a lower start missed" {
+  set_time_limit(120s)
+  var rng = random.new(2), compared = 0
+  for _ in 0..100 {
+    marks = any_marks_ending_off(edit rng, 2.0)
+    radius = radius_if_any(marks) else continue
+    if radius == bird.min_radius { continue }
+    expect radius_if_any(marks, Toy { ..bird, min_radius: radius - 1 }) == radius
+    compared += 1
+  }
+
+  expect compared >= 50
+}
+
+test "marks that can't be met are listed in a box of any size" {
+  var rng = random.new(3), compared = 0
+  for _ in 0..100 {
+    marks = any_marks_ending_off(edit rng, 0.5)
+    _ = draw(marks, Toy { ..bird, box_width: 301 }) catch SketchProblem(problem) {
+      if problem is not :no_reach(_) { continue }
+      expect draw(marks, Toy { ..bird, box_width: 1 }) fails SketchProblem(same) and same == problem
+      compared += 1
+    }
+  }
+
+  expect compared >= 20
 }
 
 test "a closed sketch gets the very same answer without its last mark" (seed: u64) {
