@@ -110,8 +110,10 @@ An ordinary sketch takes 1 to 20 ms, and one with a million marks 0.1 s. Each al
 A sketch may end at 360 degrees, which is the same place on the cam as 0. You still get 361 points and 360 lifts, and any position that you're told counts the marks as you passed them.
 
 - **With no mark at 0,** the one at 360 serves as that. It may be the only mark.
-- **With a mark at 0 too,** the one at 360 repeats it, and you get the answer that you'd get without it.
-- **If those two differ** in lift or leeway, that answer could be a cam that strays from what you drew by more than the leeway. Only then is the mark kept: the last line runs to it, and the lift at 0 has to be within the leeway of both. So (0, 0), (360, 12) with a leeway of 1 isn't taken for a still bird, and gets `no_reach`. A sketch whose ends differ can take twice as long.
+- **With the same lift and leeway as a mark at 0,** it repeats that mark, and you get the answer that you'd get without it.
+- **If those two differ,** the cam is held to both. Your sketch is all that you drew, with its last line running to the mark at 360. Each reach is tried on two motions, one that's read without that mark and one that's read with it, and either is allowed only if it's within the leeway of the whole sketch. So (0, 0), (360, 12) with a leeway of 1 isn't taken for a still bird, and gets `no_reach`.
+
+Of those easings, you get the smallest radius, then the least reach, then the motion without the mark. `no_fit` gives the widest allowed reach, without the mark if both are allowed at that reach. `no_reach` lists what a reach of 0 misses when it's read with the mark, which counts like any other. A sketch whose ends differ in lift can take twice as long.
 
 ### Choosing a leeway
 The leeway is how far the motion may stray from your sketch, up or down, from 0.001 mm to a million. Wherever it's checked or promised, a billionth of a millimeter more is allowed for rounding, so a tie passes even at a leeway such as 0.1. The tolerance comes on top, so at a whole degree the bird may sit too low by the leeway, or too high by both together.
@@ -150,16 +152,14 @@ Of `cam_cut`:
 - A call ends, and doesn't panic. It can still stop the program if memory runs out, or if `outline` overlaps another argument.
 
 Of `cam_cut_sketch`:
-- The lifts that you get are within the leeway, and its billionth, at every whole degree and at every mark that you passed, even one at 360 that was left out.
-- They're the lifts of the reach that's named. The outline is that of the smallest cam that passes for them, just as for `cam_cut`.
-- No allowed reach gives a smaller radius, and no lesser one gives the same.
-- "No reach" is only reported if none is allowed. It lists exactly the marks that a reach of 0 misses, in order. That there's at least one is only tested.
-- "No fit" is only reported if no radius passes with any allowed reach. It names the widest allowed reach, with the radius and offenses that `cam_cut` gives for it.
-- Every mark is used, except that one at 360 is left out if there's one at 0 too. It's always left out if the two have the same lift and leeway. If they differ, it's kept only if the cam without it would stray from your sketch.
+- The lifts that you get are within the leeway, and its billionth, at every whole degree and at every mark that you passed, however the sketch ends.
+- They're the lifts of the reach that's named, read without a second mark at 360 if that's allowed and passes at the same radius. The outline is that of the smallest cam that passes for them, just as for `cam_cut`.
+- No allowed easing, of either motion, gives a smaller radius, and no lesser reach gives the same.
+- "No reach" is only reported if no easing is allowed. It lists exactly the marks that a reach of 0 misses, in order. That there's at least one is only tested.
+- "No fit" is only reported if no radius passes with any allowed easing. It names the widest allowed reach, with the radius and offenses that `cam_cut` gives for it, and without the mark at 360 if that's allowed.
+- A last mark that repeats the one at 0 exactly changes no motion, no easing that's allowed and no list of missed marks.
 - Arguments are refused exactly when they're out of range, and the first bad one is named. No failure touches either array, and no call touches their spare room.
 - A call ends, and doesn't panic. It can still stop the program if memory runs out, or if either array overlaps another argument.
-
-**If your marks at 0 and 360 differ, less is proved.** The cam still passes, and keeps to your leeway. But the smallest radius and the two refusals are only proved for the sketch that was used, which is yours either with its last mark or without. The other one may have a smaller cam, or one that fits when you're told that none does, and "no reach" doesn't list a mark that was left out. That more leeway never makes the cam larger isn't proved, and for such a sketch it can fail, as REVIEWS.md shows. To avoid all this, end with the lift and leeway that you began with.
 
 ## What's only tested
 - That the formulas describe real wood. profile.tests compares them with textbook cams. tests/workshop.tests cuts cams for generated toys, with 3 to 60 samples and with 360, rollers of 0.5 to 15 mm and boxes of up to 240 mm, and uses none of the library's geometry to check that:
@@ -167,6 +167,7 @@ Of `cam_cut_sketch`:
   - the outline keeps the slope limit at the samples, both at its points and where that roller rests, stays in the box and never crosses itself;
   - a plain version finds the same radius and outline, or the same offenses, slopes and reasons.
 - That a sketch is read, eased and joined as described above. sketch.tests has examples that were worked by hand. tests/sketches.tests compares every kind of answer with a plain version's, on generated sketches of up to eight marks, with and without one at 360, and on a tracing.
+- That more leeway or a smaller starting radius never loses a cam or makes it larger.
 - That a mark at 360 shapes the motion as one at 0 would, if there's none there, and that a closed sketch's answer matches the open one's in every number.
 - That a billionth is enough for a tie to pass, at heights from minus to plus a million millimeters.
 - That rounding doesn't spoil a still bird's disc, for rollers, tolerances and slope limits of any size that's accepted, and radii of up to 100 mm.

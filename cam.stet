@@ -7,10 +7,11 @@ must not panic
 import ./point { Point }
 import ./profile { Profile, headroom_only_shrinks, min_samples }
 import ./sketch {
-  Mark, Motion, Reach, Sketch, degrees, has_repeat, is_closed, keeps_repeat, max_reach,
+  Mark, Motion, Reach, Sketch, degrees, eases_alike, has_repeat, is_closed, keeps_repeat, max_reach,
+  meets_repeat,
 }
 
-part cut_sketch
+part cut_sketch, proofs/easings
 
 // With a finer tolerance or a larger roller, a float's rounding would be taken for an undercut.
 export const min_tolerance = 1e-9
@@ -207,13 +208,16 @@ spec fn rank(mistake: BadInput) -> (Int, Int) {
 }
 
 spec fn works(lifts: [F64], toy: Toy, radius: Int) -> Bool {
+  opaque
+
   lifts.size >= 3 and every sample in 0..lifts.size {
     works_at(Profile.new(lifts, radius, toy.roller_radius), toy, sample)
   }
 }
 
+// The outline always has one point more than the lifts. Testing that lets `works` be opaque.
 spec fn works_at(profile: Profile, toy: Toy, sample: Int) -> Bool {
-  0 <= sample < profile.lifts.size
+  0 <= sample < profile.lifts.size < profile.outline().size
     and profile.slope(profile.landing(profile.outline(), sample), sample) <= toy.slope_limit
     and profile.bends_gently(sample)
     and profile.runs_onward(sample)

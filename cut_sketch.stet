@@ -40,7 +40,8 @@ pub data EasedMisfit {
 pub type SketchProblem = bad_input(BadSketchInput) | no_reach(List<Size>) | no_fit(EasedMisfit)
 
 // Finds the smallest cam that works with any easing that the marks' leeway allows, and the least
-// reach that gives it.
+// reach that gives it. If there are marks at both 0 and 360 degrees, each reach is tried without
+// the last and then with it, and has to keep to every mark either way.
 //
 // `outline` needs room for 361 points, and `lifts` for 360 eased lifts, one for each whole degree
 // and in the marks' own heights. They're only changed if the call succeeds.
@@ -135,22 +136,19 @@ export fn cut_sketch(marks: [Mark], toy: Toy, edit outline: [Point], edit lifts:
     fail :bad_input(mistake)
   }
 
-  drawn = sketch_to_cut(marks, toy)
+  drawn = Sketch.new(marks)
   easings = allowed_easings(drawn)
-  widest = easings.last() else fail :no_reach(drawn.marks_missed_by(drawn.eased(0)))
+
+  // If two have the widest reach, this is the first, which is the one without a repeat.
+  widest = easings.max_by(easing => easing.reach)
+    else fail :no_reach(drawn.marks_missed_by(drawn.eased(0)))
   (radius, at) = choose_easing(easings, toy) else {
+    proof none_fits(easings, drawn, toy, widest)
     misfit = find_misfit(widest.lifts, toy)
     fail :no_fit(EasedMisfit { reach: widest.reach, misfit })
   }
 
-  // What the search found of each easing holds for its reach.
-  prove every easing in easings { identical(easing.lifts, drawn.eased_lifts(easing.reach)) }
-  prove every easing in easings { needs_at_least(drawn.eased_lifts(easing.reach), toy, radius) }
-  prove every i in 0..easings.size {
-    easings[i].reach >= easings[at].reach
-      or not works(drawn.eased_lifts(easings[i].reach), toy, radius)
-  }
-
+  proof first_is_best(easings, drawn, toy, radius, at)
   points = Profile.new(easings[at].lifts, radius, toy.roller_radius).outline()
   for degree, point in points { outline[degree] = point }
   for degree, lift in easings[at].lifts { lifts[degree] = lift }
@@ -284,88 +282,70 @@ fn find_sketch_mistake(
   none
 }
 
-// Leaves out a mark at 360 degrees that repeats one at 0. The two may differ, so it's kept if the
-// cam without it would stray from the marks as they were passed.
-fn sketch_to_cut(marks: [Mark], toy: Toy) -> Sketch {
-  proved require are_sound_marks(marks) and is_sound_toy(toy)
+data Easing { reach: Reach, ending: Ending, lifts: Motion }
 
-  // Only a repeat is ever left out, and an exact one always is.
-  claim identical(result.marks, marks)
-    or has_repeat(marks) and identical(result.marks, marks[..marks.size - 1])
-  claim if is_closed(marks) { identical(result.marks, marks[..marks.size - 1]) }
-
-  // The cam that's then cut keeps to every mark, and a repeat is only kept for the sake of that.
-  claim not cam_strays(result, toy, marks)
-  claim if has_repeat(marks) and result.marks.size == marks.size {
-    cam_strays(Sketch.new(marks[..marks.size - 1]), toy, marks)
-  }
-
-  whole = Sketch.new(marks)
-  (first, last) = (marks[0], marks[marks.size - 1])
-  if not (first.angle == 0.0 and last.angle == 360.0) { return whole }
-
-  shortened = Sketch.new(marks[..marks.size - 1])
-  if last.lift == first.lift and last.leeway == first.leeway {
-    prove every easing in allowed_easings(shortened) { whole.is_followed_by(easing.lifts) } by {
-      keeps_repeat(whole, shortened, easing.lifts)
-    }
-
-    return shortened
-  }
-
-  easings = allowed_easings(shortened)
-  (_, at) = choose_easing(easings, toy) else return shortened
-  if whole.allows(easings[at].lifts) { shortened } else { whole }
-}
-
-// `cut_sketch` takes a closed sketch just as it takes one without the last mark.
-pub proof fn closing_changes_nothing(marks: [Mark], toy: Toy) {
-  require are_sound_marks(marks), is_sound_toy(toy), is_closed(marks)
-
-  claim are_sound_marks(marks[..marks.size - 1])
-  claim identical(sketch_to_cut(marks, toy), sketch_to_cut(marks[..marks.size - 1], toy))
-}
-
-// A cam is cut from `drawn`, and its motion is outside the leeway of `marks`.
-fn cam_strays(drawn: Sketch, toy: Toy, marks: [Mark]) -> Bool {
-  proved require are_sound_marks(marks)
-
-  easings = allowed_easings(drawn)
-  choose_easing(easings, toy) is some((_, at)) and not Sketch.new(marks).allows(easings[at].lifts)
-}
-
-data Easing { reach: Reach, lifts: Motion }
-
-// Returns them from the least reach to the widest. Each is tried, since a reach can be allowed
-// though a lesser one isn't.
+// Returns them from the least reach to the widest, and the one without a repeat first. Each is
+// tried, since a reach can be allowed though a lesser one isn't.
 fn allowed_easings(drawn: Sketch) -> List<Easing> {
+  proved require are_sound_marks(drawn.marks)
+
   claim lists_allowed(result, drawn, max_reach + 1)
+
+  marks = drawn.marks
+  (first, last) = (marks[0], marks[marks.size - 1])
+  is_repeat = first.angle == 0.0 and last.angle == 360.0
+  shortened = if is_repeat { Sketch.new(marks[..marks.size - 1]) } else { drawn }
 
   var easings = List<Easing>()
   for reach in 0..max_reach + 1 {
-    lifts = drawn.eased(reach)
-    if drawn.allows(lifts) { easings.push(Easing { reach, lifts }) }
+    invariant lists_allowed(easings, drawn, reach)
+
+    without = Easing { reach, ending: :without_repeat, lifts: shortened.eased(reach) }
+    prove identical(without.lifts, motion(drawn, reach, :without_repeat))
+    prove identical(drawn.eased_lifts(reach), motion(drawn, reach, :with_repeat))
+    if drawn.allows(without.lifts) { easings.push(without) }
+
+    // A repeat of the same lift would give the same motion again, and double the search.
+    if is_repeat and last.lift != first.lift {
+      lifts = drawn.eased(reach)
+      if drawn.allows(lifts) { easings.push(Easing { reach, ending: :with_repeat, lifts }) }
+    } else {
+      prove identical(shortened.eased_lifts(reach), drawn.eased_lifts(reach)) by {
+        if is_repeat { eases_alike(drawn, shortened, reach) }
+      }
+    }
   }
 
   easings
 }
 
-// The easings are those of each allowed reach below `end`, in order, and no other.
+// The easings are those that are allowed with each reach below `end`, in order, and no other.
 spec fn lists_allowed(easings: [Easing], drawn: Sketch, end: Int) -> Bool {
   end <= max_reach + 1
     and every easing in easings {
       easing.reach < end
-        and drawn.is_followed_by(drawn.eased_lifts(easing.reach))
-        and identical(easing.lifts, drawn.eased_lifts(easing.reach))
+        and is_allowed(drawn, easing.reach, easing.ending)
+        and identical(easing.lifts, motion(drawn, easing.reach, easing.ending))
     }
     and every reach in 0..end {
-      if drawn.is_followed_by(drawn.eased_lifts(reach)) {
-        any easing in easings { easing.reach == reach }
+      if is_allowed(drawn, reach, :without_repeat) {
+        any easing in easings { easing.reach == reach and easing.ending == :without_repeat }
+      }
+    }
+    and every reach in 0..end {
+      if is_allowed(drawn, reach, :with_repeat) {
+        any easing in easings {
+          easing.reach == reach and identical(easing.lifts, motion(drawn, reach, :with_repeat))
+        }
       }
     }
     and every later in 0..easings.size {
-      every earlier in 0..later { easings[earlier].reach < easings[later].reach }
+      every earlier in 0..later { easings[earlier].rank() < easings[later].rank() }
     }
+}
+
+spec fn Easing.rank(self) -> Int {
+  2 * @reach + if @ending == :with_repeat { 1 } else { 0 }
 }
 
 // Returns the smallest radius that passes with any of `easings`, and the position of the first that

@@ -2,21 +2,84 @@
 
 part of sketch
 
-// A motion that follows a closed sketch without its last mark follows all of it.
+// A repeat of the first lift doesn't change the motion, whatever its leeway.
+pub proof fn eases_alike(whole: Sketch, shortened: Sketch, reach: Reach) {
+  require has_repeat(whole.marks), is_rising(whole.marks)
+  require whole.marks[whole.marks.size - 1].lift == whole.marks[0].lift
+  require identical(shortened.marks, whole.marks[..whole.marks.size - 1])
+
+  claim identical(shortened.eased_lifts(reach), whole.eased_lifts(reach))
+
+  prove every degree in 0..360 {
+    identical(shortened.read_at(degree).lift, whole.read_at(degree).lift)
+  } by {
+    reads_alike(whole, shortened, degree)
+  }
+
+  prove identical(
+    range_list(0, 360).map(degree => shortened.read_at(degree).lift),
+    range_list(0, 360).map(degree => whole.read_at(degree).lift),
+  )
+
+  unfold shortened.eased_lifts(reach)
+  unfold whole.eased_lifts(reach)
+}
+
+// A reach of 0 never misses a closed sketch's last mark.
+pub proof fn meets_repeat(whole: Sketch) {
+  require is_closed(whole.marks), is_rising(whole.marks)
+  require every mark in whole.marks { -1e6 <= mark.lift <= 1e6 and mark.leeway >= 0.0 }
+
+  claim whole.is_met_at(whole.marks.size - 1, whole.eased_lifts(0))
+
+  (first, second) = (whole.marks[0], whole.marks[1])
+  prove whole.first_past(F64(0)) == 1
+  starts_level(first.lift, second.lift, F64(0) - first.angle, second.angle - first.angle)
+  prove whole.read_at(0).lift == first.lift
+  drawn = range_list(0, 360).map(degree => whole.read_at(degree).lift)
+  prove drawn[0] == first.lift
+  mean_of_one(drawn)
+  prove identical(whole.eased_lifts(0)[0], weighted_mean(drawn, 0, 0)) by {
+    unfold whole.eased_lifts(0)
+  }
+
+  prove whole.eased_lifts(0)[0] == first.lift
+  prove lift_at(whole.eased_lifts(0), whole.marks[whole.marks.size - 1].angle) == first.lift
+}
+
+proof fn mean_of_one(lifts: [F64]) {
+  require lifts.size == 360, -1e6 <= lifts[0] <= 1e6
+
+  claim weighted_mean(lifts, 0, 0) == lifts[0]
+
+  unfold weighted_mean
+}
+
+proof fn starts_level(start: F64, end: F64, along: F64, span: F64) {
+  require -1e6 <= start <= 1e6, -1e6 <= end <= 1e6, along == 0.0, span > 0.0
+
+  claim start + (end - start) * along / span == start
+}
+
+// A motion follows a closed sketch just if it follows it without its last mark.
 pub proof fn keeps_repeat(whole: Sketch, shortened: Sketch, lifts: [F64]) {
   require is_closed(whole.marks), is_rising(whole.marks)
   require identical(shortened.marks, whole.marks[..whole.marks.size - 1])
-  require shortened.is_followed_by(lifts)
 
-  claim whole.is_followed_by(lifts)
+  claim whole.is_followed_by(lifts) == shortened.is_followed_by(lifts)
 
   prove every degree in 0..360 {
-    (lifts[degree] - whole.read_at(degree).lift).abs() <= whole.read_at(degree).leeway + 1e-9
+    identical(shortened.read_at(degree).lift, whole.read_at(degree).lift)
+      and identical(shortened.read_at(degree).leeway, whole.read_at(degree).leeway)
   } by {
     reads_alike(whole, shortened, degree)
-    allows_alike(shortened.read_at(degree), whole.read_at(degree), lifts[degree], lifts[degree])
   }
 
+  prove every at in 0..shortened.marks.size {
+    shortened.is_met_at(at, lifts) == whole.is_met_at(at, lifts)
+  }
+
+  if not shortened.is_followed_by(lifts) { return }
   (first, last) = (whole.marks[0], whole.marks[whole.marks.size - 1])
 
   // The lifts pass both marks at the same height.
@@ -27,22 +90,26 @@ pub proof fn keeps_repeat(whole: Sketch, shortened: Sketch, lifts: [F64]) {
   allows_alike(first, last, lift_at(lifts, first.angle), lift_at(lifts, last.angle))
 }
 
-// The two may still be zeros of different signs.
-spec fn is_alike(a: F64, b: F64) -> Bool { a == b or a.is_nan() and b.is_nan() }
-
 proof fn allows_alike(a: Mark, b: Mark, lift_a: F64, lift_b: F64) {
-  require is_alike(a.lift, b.lift), is_alike(a.leeway, b.leeway), is_alike(lift_a, lift_b)
+  require a.lift == b.lift, a.leeway == b.leeway, lift_a == lift_b
   require (lift_a - a.lift).abs() <= a.leeway + 1e-9
 
   claim (lift_b - b.lift).abs() <= b.leeway + 1e-9
 }
 
 proof fn reads_alike(whole: Sketch, shortened: Sketch, degree: Degree) {
-  require is_closed(whole.marks), is_rising(whole.marks)
+  require has_repeat(whole.marks), is_rising(whole.marks)
   require identical(shortened.marks, whole.marks[..whole.marks.size - 1])
 
-  claim is_alike(shortened.read_at(degree).lift, whole.read_at(degree).lift)
-  claim is_alike(shortened.read_at(degree).leeway, whole.read_at(degree).leeway)
+  spec first = whole.marks[0]
+  spec last = whole.marks[whole.marks.size - 1]
+  claim if last.lift == first.lift {
+    identical(shortened.read_at(degree).lift, whole.read_at(degree).lift)
+  }
+
+  claim if last.leeway == first.leeway {
+    identical(shortened.read_at(degree).leeway, whole.read_at(degree).leeway)
+  }
 
   angle = F64(degree)
   (next, shortened_next) = (whole.first_past(angle), shortened.first_past(angle))
@@ -52,7 +119,7 @@ proof fn reads_alike(whole: Sketch, shortened: Sketch, degree: Degree) {
 
   // Only the last line differs, and it ends at the same place in both.
   if next == shortened.marks.size {
-    (first, start, last) = (whole.marks[0], whole.marks[next - 1], whole.marks[next])
+    start = whole.marks[next - 1]
     prove identical(first.angle + 360.0, last.angle)
     (along, span) = (angle - start.angle, last.angle - start.angle)
     runs_alike(start.lift, first.lift, last.lift, along, span)
@@ -60,10 +127,11 @@ proof fn reads_alike(whole: Sketch, shortened: Sketch, degree: Degree) {
   }
 }
 
+// This holds even if the two ends are zeros of different signs.
 proof fn runs_alike(start: F64, a: F64, b: F64, along: F64, span: F64) {
-  require a == b
-
-  claim is_alike(start + (a - start) * along / span, start + (b - start) * along / span)
+  claim if a == b {
+    identical(start + (a - start) * along / span, start + (b - start) * along / span)
+  }
 }
 
 spec fn is_rising(marks: [Mark]) -> Bool {

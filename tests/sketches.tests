@@ -118,13 +118,13 @@ fn peck_ending_in(lift: F64, leeway: F64) -> List<Mark> {
   ruled_peck(0.1) + [Mark { angle: 360.0, lift, leeway }]
 }
 
-test "a repeat that differs is left out, if the cam keeps to it anyway" {
+test "a repeat that differs is left out, if the cam keeps to it anyway and is no larger" {
   (lift, leeway) = each((0.05, 0.1), (0.0, 0.09), (0.0, 5.0), (3.0, 5.0))
   expect draw(peck_ending_in(lift, leeway)) == draw(ruled_peck(0.1))
 }
 
 // Without the last mark, the lift at 0 degrees is 0.0833.
-test "a repeat is kept if the cam without it would stray" {
+test "the cam keeps to a repeat that's tighter or lower" {
   tighter = draw(peck_ending_in(0.0, 0.01))
   expect tighter.choice() == (33, 0) and tighter.has_lift(0, 0.0)
   lower = draw(peck_ending_in(-0.05, 0.1))
@@ -135,13 +135,17 @@ test "a rise that runs off the page isn't taken for a still bird" {
   expect draw(ruled([(0.0, 0.0), (360.0, 12.0)], 1.0)) fails SketchProblem.no_reach([1])
 }
 
-test "a repeat that differs doesn't change a refusal" {
+test "a repeat that's far off is listed, whatever else is wrong" {
   far = [Mark { angle: 360.0, lift: 50.0, leeway: 0.5 }]
-  expect draw(step_between_degrees() + far) fails SketchProblem.no_reach([1, 2])
-  expect draw(ruled([(0.0, 0.0), (340.0, 12.0)], 1.0) + far, Toy {
-    ..bird,
-    box_width: 121,
-  }) fails SketchProblem.no_fit(EasedMisfit { reach: 8, misfit: Misfit { radius: 48, .. } })
+  expect draw(step_between_degrees() + far) fails SketchProblem.no_reach([1, 2, 4])
+  drop = ruled([(0.0, 0.0), (340.0, 12.0)], 1.0)
+  expect draw(drop + far, Toy { ..bird, box_width: 121 }) fails SketchProblem.no_reach([2])
+}
+
+test "if both motions have the widest reach, the offenses are those without the repeat" {
+  (drop, toy) = (ruled([(0.0, 0.0), (340.0, 12.0)], 1.0), Toy { ..bird, box_width: 121 })
+  widest = misfit_of(drop + ruled([(360.0, 0.01)], 1.0), toy)
+  expect widest == misfit_of(drop, toy) and widest.reach == 8 and widest.misfit.radius == 48
 }
 
 test "more leeway doesn't lose the cam of a sketch whose ends differ" {

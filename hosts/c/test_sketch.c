@@ -76,6 +76,12 @@ static void test_ending_at_360(void) {
   cam_drop_SketchProblem(&result.failed);
 }
 
+static void test_ends_that_differ(void) {
+  cam_Mark marks[] = {{0, 0, 0.2}, {40, 8, 0.2}, {230, 0, 0.2}, {340, 6, 0.2}, {360, -0.1, 0.2}};
+  EXPECT(is_accepted(cut(marks, 5, bird, 361, 360), 67, 0));
+  EXPECT(lifts[0] == 0 && lifts[350] == 3);
+}
+
 static void test_no_fit(void) {
   cam_Mark drop[] = {{0, 0, 1}, {340, 12, 1}};
   cam_Toy toy = bird;
@@ -137,14 +143,19 @@ static void test_many_marks(void) {
   EXPECT(is_accepted(cut(marks, MANY_MARKS, bird, 361, 360), 9, 3));
   EXPECT(is_accepted(cut(marks, MANY_MARKS + 1, bird, 361, 360), 9, 3));
 
-  // The last mark is now too tight for any easing, so the sketch is searched twice.
+  // The last mark is now too tight for any easing.
   marks[MANY_MARKS].leeway = 0.01;
   EXPECT(is_accepted(cut(marks, MANY_MARKS + 1, bird, 361, 360), 33, 0));
+
+  // Its lift now differs from the first, so each reach is tried on two motions.
+  marks[MANY_MARKS] = (cam_Mark){360, 0.01, 0.1};
+  EXPECT(is_accepted(cut(marks, MANY_MARKS + 1, bird, 361, 360), 9, 3));
 }
 
 int main(void) {
   test_accepted();
   test_ending_at_360();
+  test_ends_that_differ();
   test_no_fit();
   test_no_reach();
   test_bad_input();
