@@ -157,6 +157,7 @@ Of `cam_cut_sketch`:
 - No allowed easing, of either motion, gives a smaller radius, and no lesser reach gives the same.
 - "No reach" is only reported if no easing is allowed. It lists exactly the marks that a reach of 0 misses, in order. That there's at least one is only tested.
 - "No fit" is only reported if no radius passes with any allowed easing. It names the widest allowed reach, with the radius and offenses that `cam_cut` gives for it, and without the mark at 360 if that's allowed.
+- A smaller starting radius never loses a cam or makes it larger. Nor does a leeway that's at least as wide at every mark and whole degree.
 - A last mark that repeats the one at 0 exactly changes no motion, no easing that's allowed and no list of missed marks.
 - Arguments are refused exactly when they're out of range, and the first bad one is named. No failure touches either array, and no call touches their spare room.
 - A call ends, and doesn't panic. It can still stop the program if memory runs out, or if either array overlaps another argument.
@@ -167,7 +168,7 @@ Of `cam_cut_sketch`:
   - the outline keeps the slope limit at the samples, both at its points and where that roller rests, stays in the box and never crosses itself;
   - a plain version finds the same radius and outline, or the same offenses, slopes and reasons.
 - That a sketch is read, eased and joined as described above. sketch.tests has examples that were worked by hand. tests/sketches.tests compares every kind of answer with a plain version's, on generated sketches of up to eight marks, with and without one at 360, and on a tracing.
-- That more leeway or a smaller starting radius never loses a cam or makes it larger.
+- That more leeway at the marks is more leeway at each whole degree between them, a float's rounding apart. tests/sketches.tests widens it on generated sketches whose ends differ.
 - That a mark at 360 shapes the motion as one at 0 would, if there's none there, and that a closed sketch's answer matches the open one's in every number.
 - That a billionth is enough for a tie to pass, at heights from minus to plus a million millimeters.
 - That rounding doesn't spoil a still bird's disc, for rollers, tolerances and slope limits of any size that's accepted, and radii of up to 100 mm.

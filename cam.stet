@@ -7,11 +7,11 @@ must not panic
 import ./point { Point }
 import ./profile { Profile, headroom_only_shrinks, min_samples }
 import ./sketch {
-  Mark, Motion, Reach, Sketch, degrees, eases_alike, has_repeat, is_closed, keeps_repeat, max_reach,
-  meets_repeat,
+  Mark, Motion, Reach, Sketch, degrees, eases_alike, easing_ignores_leeway, has_repeat, is_closed,
+  keeps_repeat, max_reach, meets_repeat, more_leeway_allows,
 }
 
-part cut_sketch, proofs/easings
+part cut_sketch, proofs/easings, proofs/relaxing
 
 // With a finer tolerance or a larger roller, a float's rounding would be taken for an undercut.
 export const min_tolerance = 1e-9

@@ -1,7 +1,7 @@
 // A motion that's drawn as marks joined by straight lines, and how far it may be eased. It knows
 // nothing of cams.
 
-part proofs/closed_sketch
+part proofs/closed_sketch, proofs/more_leeway
 
 // A sketch is read at each whole degree.
 pub const degrees = 360
