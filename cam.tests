@@ -1,5 +1,5 @@
 import random
-import ./motions { nods }
+import ./motions { nods, raised }
 
 const bird = Toy {
   roller_radius: 5.0,
@@ -204,6 +204,26 @@ test "if the first radius is already too large, the angles that hit the box are 
   expect misfit.offenses.map(offense => offense.angle) == [135.0, 180.0, 225.0]
   expect misfit.offenses.all(offense => offense.hits_box)
   expect not misfit.offenses.any(offense => offense.jams or offense.is_undercut)
+}
+
+test "a cam that just reaches the wall still fits when its lifts are raised" {
+  toy = Toy { ..bird, min_radius: 8 }
+  expect radius_for(raised(nods(360, 2, 20.0), 44.4), Toy { ..toy, box_width: 84 }) == 22
+  expect radius_for(raised(nods(360, 1, 7.0), 9.1), Toy { ..toy, box_width: 30 }) == 8
+}
+
+test "raising the lifts doesn't change the radius that's named when no size fits" {
+  lifts = raised(nods(360, 2, 20.0), each(0.0, 44.4))
+  misfit = misfit_of(lifts, Toy { ..bird, min_radius: 8, box_width: 82 })
+  expect misfit.radius == 21 and misfit.offenses.size == 24
+  expect misfit.offenses[0].angle == 34.0 and misfit.offenses[23].angle == 326.0
+}
+
+test "a cam that's a millionth past the wall hits it" {
+  lifts = raised(nods(360, 1, 7.000001), 9.1)
+  misfit = misfit_of(lifts, Toy { ..bird, min_radius: 8, box_width: 30 })
+  expect misfit.radius == 8
+  expect misfit.offenses.map(offense => (offense.angle, offense.hits_box)) == [(180.0, true)]
 }
 
 test "lifts that overflow a float don't fit" {

@@ -8,6 +8,8 @@ pub fn nods(samples: Size, count: Int, height: F64) -> List<F64> {
   List.filled_by(samples, i => height / 2.0 * (1.0 - (tau * F64(count * i) / F64(samples)).cos()))
 }
 
+pub fn raised(lifts: [F64], base: F64) -> List<F64> { lifts.map(lift => base + lift) }
+
 // The height of a roller's center on a round disc, whose middle starts `offset` below the axle.
 pub fn off_center_disc(samples: Size, disc: F64, offset: F64, roller: F64) -> List<F64> {
   List.filled_by(samples, i => {
@@ -26,14 +28,18 @@ pub fn marked(poses: [(F64, F64, F64)]) -> List<Mark> {
   poses.map(((angle, lift, leeway)) => Mark { angle, lift, leeway })
 }
 
+// A mark for each of the lifts, which are one degree apart.
+pub fn traced(lifts: [F64], leeway: F64) -> List<Mark> {
+  List.filled_by(lifts.size, i => Mark { angle: F64(i), lift: lifts[i], leeway })
+}
+
 pub fn ruled_peck(leeway: F64) -> List<Mark> {
   ruled([(0.0, 0.0), (90.0, 12.0), (150.0, 12.0), (240.0, 0.0)], leeway)
 }
 
 // README.md's two nods, with a mark at each whole degree whose lift is rounded to a pixel.
 pub fn traced_nods(pixel: F64, leeway: F64) -> List<Mark> {
-  lifts = nods(360, 2, 20.0)
-  List.filled_by(360, i => Mark { angle: F64(i), lift: (lifts[i] / pixel).round() * pixel, leeway })
+  traced(nods(360, 2, 20.0).map(lift => (lift / pixel).round() * pixel), leeway)
 }
 
 // Repeats the first mark at 360 degrees.

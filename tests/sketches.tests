@@ -3,7 +3,8 @@
 import random
 import ../cam { BadSketchInput, EasedMisfit, Misfit, Offense, SketchProblem, Toy, cut, cut_sketch }
 import ../motions {
-  closed, marked, ruled, ruled_peck, step_between_degrees, tight_pose, traced_nods,
+  closed, marked, nods, raised, ruled, ruled_peck, step_between_degrees, tight_pose, traced,
+  traced_nods,
 }
 import ../point { Point }
 import ../sketch { Mark }
@@ -246,6 +247,18 @@ test "if no size fits a quick drop, the widest reach's offenses are listed" {
   }
 
   panic("a radius of {drawing.radius} fits")
+}
+
+test "a raised sketch may just reach the wall" {
+  marks = traced(raised(nods(360, 2, 20.0), 44.4), 0.001)
+  expect draw(marks, Toy { ..bird, box_width: 84 }).choice() == (22, 0)
+}
+
+test "a real bulge past the wall counts, however small" {
+  widest = misfit_of(ruled_peck(0.1), Toy { ..bird, box_width: 42 })
+  expect widest.reach == 3 and widest.misfit.radius == 9
+  expect widest.misfit.offenses.map(offense => (offense.angle, offense.hits_box))
+    == [(93.0, true), (147.0, true)]
 }
 
 test "if no reach is allowed, the marks that are missed are listed" {
