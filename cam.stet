@@ -104,7 +104,8 @@ export fn cut(lifts: [F64], toy: Toy, edit outline: [Point]) -> Int fails Proble
       and identical(outline[lifts.size + 1..], (old outline)[lifts.size + 1..])
   }
 
-  // Whatever `works` says, the line to saw never turns back, and the highest lift is in the box.
+  // Whatever `works` says, the line to saw never turns back, and the highest lift is in the box,
+  // a billionth of a millimeter apart.
   claim if succeeds {
     every i in 0..lifts.size {
       outline[i + 1].x * outline[i].y > outline[i + 1].y * outline[i].x
@@ -112,7 +113,9 @@ export fn cut(lifts: [F64], toy: Toy, edit outline: [Point]) -> Int fails Proble
   }
 
   claim if succeeds and lifts.min() is some(lowest) {
-    every lift in lifts { F64(result) + (lift - lowest) <= F64(toy.box_width) / 2.0 }
+    every lift in lifts {
+      F64(result) + (lift - lowest) - F64(toy.box_width) / 2.0 <= 1e-9
+    }
   }
 
   // Nor does any part of that line hold the bird too high.
@@ -244,11 +247,12 @@ spec fn is_last_to_try(lifts: [F64], toy: Toy, radius: Int) -> Bool {
     and every larger: Int { larger <= radius or not has_room(lifts, toy, larger) }
 }
 
-// On a cam of this radius, every lift is inside the box.
+// On a cam of this radius, no lift passes the wall by more than a billionth of a millimeter.
 spec fn has_room(lifts: [F64], toy: Toy, radius: Int) -> Bool {
   lowest = lifts.min() else return false
-  radius <= toy.box_width / 2
-    and every lift in lifts { F64(radius) + (lift - lowest) <= F64(toy.box_width) / 2.0 }
+  radius <= toy.box_width / 2 and every lift in lifts {
+    F64(radius) + (lift - lowest) - F64(toy.box_width) / 2.0 <= 1e-9
+  }
 }
 
 // The offenses name each sample that doesn't work, once and in order, and no other.

@@ -9,6 +9,10 @@ import ../point { Point }
 // Rounding may move a measurement by this much, in millimeters or degrees.
 const slack = 1e-7
 
+// How far past the wall a cam may reach, and how finely that can be measured in a box of ours.
+const wall_margin = 1e-9
+const wall_slack = 1e-12
+
 type Easing = sudden | straight | smooth
 type Height = Int where -30 <= it <= 30
 type Poses = List<Height> where 1 <= it.size <= 8
@@ -194,7 +198,7 @@ fn expect_working_cam(lifts: [F64], toy: Toy, radius: Int, outline: [Point]) {
     expect distance(center, touch).is_near(toy.roller_radius, slack)
     expect gap(center, outline) >= toy.roller_radius - toy.tolerance - slack
     expect lean(center, touch) <= toy.slope_limit + slack
-    expect distance(axle, touch) <= F64(toy.box_width) / 2.0 + slack
+    expect distance(axle, touch) <= F64(toy.box_width) / 2.0 + wall_margin + wall_slack
 
     // The roller rests no lower than its lift, and no higher than the tolerance allows. One that's
     // smaller by the tolerance gets all the way down.
@@ -254,7 +258,7 @@ fn Reading.slopes(self, outline: [Point], toy: Toy) -> List<F64> {
 
 // An excess is how far a rule is broken, which is negative if it's kept with room to spare.
 
-fn Reading.box_excess(self, toy: Toy) -> F64 { @reach - F64(toy.box_width) / 2.0 }
+fn Reading.box_excess(self, toy: Toy) -> F64 { @reach - F64(toy.box_width) / 2.0 - wall_margin }
 
 // Too sharp a peak, or an outline that doubles back on either side of the sample.
 fn bend_excess(readings: [Reading], i: Size) -> F64 {
@@ -304,7 +308,7 @@ fn agrees(is_reported: Bool, excess: F64) -> Bool {
 fn expect_true_misfit(lifts: [F64], toy: Toy, misfit: Misfit) {
   rise = (lifts.max() else never) - (lifts.min() else never)
   var largest = toy.min_radius
-  while F64(largest + 1) + rise <= F64(toy.box_width) / 2.0 { largest += 1 }
+  while F64(largest + 1) + rise <= F64(toy.box_width) / 2.0 + wall_margin { largest += 1 }
   expect misfit.radius == largest and not misfit.offenses.is_empty()
 
   readings = take_readings(lifts, toy, largest)
