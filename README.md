@@ -51,6 +51,8 @@ int main(void) {
 
 The axle is at (0, 0), and y runs up. The outline runs clockwise from the top, so the cam turns counterclockwise under a roller that slides straight up and down above the axle. The radius is the cam's at the lowest lift. Only the differences between lifts matter, so they may be negative.
 
+Wherever the box is checked or promised, the cam may pass the wall by a billionth of a millimeter, for rounding. So one that just reaches the wall fits, whatever height its lifts start from, **as long as they're all within a million millimeters of zero.** `cam_cut` accepts lifts beyond that, but their rounding can then cost you a cam that has no room to spare.
+
 The tolerance is a height. Straight lines between the outline's points cut across a hollow, and hold the roller up. So at each sample, the roller is lowered onto those lines from straight above the axle. On an accepted cam it rests at your lift: never lower, and never higher by more than the tolerance, a float's rounding apart.
 
 The cam is only checked at the samples, so use plenty. 360 is a good number. Pass `cam_cut` the lifts unrounded, and don't repeat the first one at 360 degrees. Either makes small bumps, and the cam grows until the roller can follow those too.
@@ -129,13 +131,13 @@ A size passes if every sample is free of these. An offense says which of them it
 |-|-|
 | `jams` | The slope, or pressure angle, is over the limit. It's the steepest of the slope at the outline's point, the climbs to the two neighboring samples, and the slope of the wood that the roller rests on when the points are joined by straight lines. |
 | `is_undercut` | The roller's path goes over a peak at least as sharp as the roller, or the outline doubles back as seen from the axle, or the outline, joined by straight lines, stops the lowered roller above its lift by more than the tolerance. That includes any wood that pokes that far into the roller, or passes over its center. |
-| `hits_box` | The outline's point, or the bottom of the roller, is more than half the box's width from the axle. |
+| `hits_box` | The outline's point, or the bottom of the roller, is farther from the axle than half the box's width and a billionth of a millimeter. |
 
 ## Where the promises stop
 - **Nothing is promised between samples.** There the roller rides on straight lines, and can stray from the motion and climb more steeply than the limit. With the 360 samples above, it stays within 0.003 mm and reaches 29.7 degrees. With 24 samples of the same motion, it strays by 0.62 mm and reaches 34 degrees, though the limit is 30. With three, a still bird gets a triangle, which reaches 52 degrees at a radius of 30 mm.
 - **`cam_cut` takes the lifts as exact.** The two nods above need a radius of 22 mm, but 38 if their lifts are rounded to 0.1 mm, and 118 if to whole millimeters.
 - **The radius isn't a promise of wood around the axle.** With the three lifts 0, 15 and 0, a line of an 8 mm cam passes 2.5 mm from it.
-- **The box only has to hold the outline.** No room is left for play, and a point at the wall may be over it by a float's rounding. The outline can also bulge past the highest lift: by 0.00004 mm at each end of a 15 mm rest at the top. So that cam, whose radius is 15 mm, needs a box of 61 and not 60.
+- **The box only has to hold the outline.** No room is left for play, and a point at the wall may be over it by the billionth, as nearly as a float can measure. The outline can also bulge past the highest lift, which counts however small it is beyond that. It bulges by 0.00004 mm at each end of a 15 mm rest at the top. So that cam, whose radius is 15 mm, needs a box of 61 and not 60.
 - **Rounding can decide the answer** for a cam that's many meters across, if the tolerance is near its finest.
 
 ## What's proved
@@ -143,10 +145,10 @@ These hold for every input, but they take the library's floating-point formulas 
 
 Of `cam_cut`:
 - An accepted outline is closed, and each point is clockwise of the one before. The rest of the array is untouched.
-- An accepted cam is within the slope limit at every sample, passes the other checks above, and has room in the box for its highest lift.
+- An accepted cam is within the slope limit at every sample, passes the other checks above, and its highest lift doesn't pass the wall by more than the billionth. That the outline's points don't either is only tested.
 - At each sample of an accepted cam, no line of the outline and no other sample's point stops the lowered roller more than the tolerance above its lift. That the sample's own point stops it at its lift, so that it's never lower, is only tested.
 - Its radius is the smallest whole number of millimeters, from `min_radius` up, that passes.
-- "No fit" is only reported if no such radius passes. It names the largest one that has room for the highest lift, or `min_radius` if none has.
+- "No fit" is only reported if no such radius passes. It names the largest one that has room for the highest lift, with that billionth, or `min_radius` if none has.
 - It lists exactly the angles that fail at that radius, in order, and there's at least one. Each gives its slope, at least one reason, and just those reasons that apply.
 - Arguments are refused exactly when they're out of range, and the first bad one is named, in the order that NOTES.md gives. No failure touches the array.
 - A call ends, and doesn't panic. It can still stop the program if memory runs out, or if `outline` overlaps another argument.
@@ -170,7 +172,7 @@ Of `cam_cut_sketch`:
 - That a sketch is read, eased and joined as described above. sketch.tests has examples that were worked by hand. tests/sketches.tests compares every kind of answer with a plain version's, on generated sketches of up to eight marks, with and without one at 360, and on a tracing.
 - That more leeway at the marks is more leeway at each whole degree between them, a float's rounding apart. tests/sketches.tests widens it on generated sketches whose ends differ.
 - That a mark at 360 shapes the motion as one at 0 would, if there's none there, and that a closed sketch's answer matches the open one's in every number.
-- That a billionth is enough for a tie to pass, at heights from minus to plus a million millimeters.
+- That a billionth is enough for a tie to pass, at the leeway or at the wall, at heights from minus to plus a million millimeters. tests/wall.tests also tries cams that pass the wall by just under and just over it.
 - That rounding doesn't spoil a still bird's disc, for rollers, tolerances and slope limits of any size that's accepted, and radii of up to 100 mm.
 - The figures in "Where the promises stop", which are measured on those examples alone.
 - The C interface, the demo and the examples above, which test/hosts.sh builds and runs.

@@ -33,7 +33,8 @@ pub data Toy {
   // The radius to start from, which has to leave enough wood around the axle.
   min_radius: Int,
 
-  // The inside width of the box. The cam turns in the middle of it.
+  // The inside width of the box. The cam turns in the middle of it, and may pass the wall by 1e-9
+  // for rounding.
   box_width: Int,
 }
 

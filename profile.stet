@@ -10,6 +10,9 @@ import ./point { Point }
 // It takes three samples to go around the axle.
 pub const min_samples = 3
 
+// How far a cam may pass the box's wall, so that rounding doesn't refuse one that just reaches it.
+const wall_margin = 1e-9
+
 // The lifts are evenly spaced around one turn, and `radius` is the cam's where they're lowest.
 pub type Profile { pub readonly lifts: [F64], lowest: F64, radius: Int, roller_radius: F64 }
   where lifts.size >= min_samples
@@ -120,7 +123,7 @@ pub fn Profile.fits(self, sample: Size, box_width: Int) -> Bool {
   require sample < @lifts.size
 
   contact = @contact(sample)
-  @has_headroom(sample, box_width) and contact.x.hypot(contact.y) <= F64(box_width) / 2.0
+  @has_headroom(sample, box_width) and is_in_box(contact.x.hypot(contact.y), box_width)
 }
 
 // Returns true if the bottom of the roller is inside the box. The wood has to come up that far,
@@ -129,7 +132,12 @@ pub fn Profile.has_headroom(self, sample: Size, box_width: Int) -> Bool {
   require sample < @lifts.size
 
   // The first test is exact for a radius that's too large for a float to hold.
-  @radius <= box_width / 2 and @roller_bottom(sample) <= F64(box_width) / 2.0
+  @radius <= box_width / 2 and is_in_box(@roller_bottom(sample), box_width)
+}
+
+// This subtracts, since adding the margin to the wall could round it up.
+fn is_in_box(distance: F64, box_width: Int) -> Bool {
+  distance - F64(box_width) / 2.0 <= wall_margin
 }
 
 pub proof fn headroom_only_shrinks(
@@ -163,7 +171,7 @@ proof fn conversion_keeps_order(small: Int, large: Int) {
 proof fn sum_keeps_order(small: F64, large: F64, rise: F64, wall: F64) {
   require small.is_finite(), large.is_finite(), small <= large
 
-  claim if large + rise <= wall { small + rise <= wall }
+  claim if large + rise - wall <= wall_margin { small + rise - wall <= wall_margin }
 }
 
 // Returns the distance from the axle to the bottom of the roller.

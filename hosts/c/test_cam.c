@@ -44,6 +44,13 @@ static void test_accepted(size_t samples) {
   EXPECT(is_untouched_from(samples + 1));
 }
 
+static void test_raised(void) {
+  set_two_nods(360);
+  for (size_t i = 0; i < 360; i++) lifts[i] += 44.4;
+  cam_IntOrProblem result = cut(360, bird, 361);
+  EXPECT(result.kind == cam_IntOrProblem_ok && result.ok == 22);
+}
+
 static void test_no_fit(void) {
   set_two_nods(360);
   cam_Toy toy = bird;
@@ -101,6 +108,7 @@ static void test_bad_input(void) {
 int main(void) {
   test_accepted(360);
   test_accepted(MAX_SAMPLES);
+  test_raised();
   test_no_fit();
   test_reasons();
   test_bad_input();
