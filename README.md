@@ -57,6 +57,8 @@ The tolerance is a height. Straight lines between the outline's points cut acros
 
 The cam is only checked at the samples, so use plenty. 360 is a good number. Pass `cam_cut` the lifts unrounded, and don't repeat the first one at 360 degrees. Either makes small bumps, and the cam grows until the roller can follow those too.
 
+**If the motion has corners, use `cam_cut_sketch`.** More samples make a corner sharper, and so make `cam_cut`'s cam larger. The peck below gets a radius of 9 mm with 72 samples, 33 with 360 and 52 with 720.
+
 A call usually takes about 2 ms for 360 samples, 0.1 s for 3,600 and 11 s for 36,000, since each roller position is compared with the whole outline. Each radius is tried in turn, and one that only fails for wood in the roller's way can cost that much again, so a tolerance of 0.001 has taken 17 s for 3,600 samples. Give the box's real width, which ends a hopeless search.
 
 ## Cut from a sketch
@@ -122,6 +124,7 @@ The leeway is how far the motion may stray from your sketch, up or down, from 0.
 
 - **Give as much as you wouldn't notice.** More never makes the cam larger, and a wider reach is only used if it saves wood. The peck above gets a radius of 33 mm with a leeway of 0.01, 9 with 0.1, and 8 with 0.5.
 - **For a tracing, start with the height of one pixel.** The two nods above, traced in steps of 0.1 mm, get their 22 mm back with a leeway of 0.1.
+- **If a tracing's ends are a pixel apart, give it two pixels.** The lift at 0 has to be within the leeway of both ends, so one pixel can leave no room to ease. A wave that's traced in steps of 0.25 mm, and ends one step high, gets `no_fit` with a leeway of 0.25, and 8 mm with 0.5.
 - **Be tight only at the poses that matter.** One reach serves the whole turn, so a tight leeway at one sharp corner keeps all the others sharp too. Two quick pecks of 8 mm, each 80 degrees wide, get 13 mm with a leeway of 1, but 37 if it's 0.2 at their tips.
 
 ## When a size passes

@@ -600,3 +600,10 @@ test "a cam grows to follow the steps in rounded lifts" {
   var outline = List.filled(361, axle)
   expect cut(lifts, Toy { ..bird, box_width: 300 }, edit outline) == radius
 }
+
+test "more samples make the cam larger if the motion has corners" {
+  (samples, radius) = each((72, 9), (360, 33), (720, 52))
+  peck = motion([0, 4, 8, 12, 12, 12, 8, 4, 0, 0, 0, 0].map(lift => F64(lift)), :straight, samples)
+  var outline = List.filled(samples + 1, axle)
+  expect cut(peck, bird, edit outline) == radius
+}
