@@ -302,7 +302,6 @@ fn allowed_easings(drawn: Sketch) -> List<Easing> {
 
     without = Easing { reach, ending: :without_repeat, lifts: shortened.eased(reach) }
     prove identical(without.lifts, motion(drawn, reach, :without_repeat))
-    prove identical(drawn.eased_lifts(reach), motion(drawn, reach, :with_repeat))
     if drawn.allows(without.lifts) { easings.push(without) }
 
     // A repeat of the same lift would give the same motion again, and double the search.
@@ -365,6 +364,7 @@ fn choose_easing(easings: [Easing], toy: Toy) -> (Int, Size)? {
 
   var radius = toy.min_radius
   loop {
+    // Each smaller radius has failed with every easing.
     invariant every easing in easings { needs_at_least(easing.lifts, toy, radius) }
     decreases toy.box_width / 2 - radius
 

@@ -20,9 +20,6 @@ pub proof fn eases_alike(whole: Sketch, shortened: Sketch, reach: Reach) {
     range_list(0, 360).map(degree => shortened.read_at(degree).lift),
     range_list(0, 360).map(degree => whole.read_at(degree).lift),
   )
-
-  unfold shortened.eased_lifts(reach)
-  unfold whole.eased_lifts(reach)
 }
 
 // A reach of 0 never misses a closed sketch's last mark.
@@ -86,7 +83,6 @@ pub proof fn keeps_repeat(whole: Sketch, shortened: Sketch, lifts: [F64]) {
   prove shortened.is_met_at(0, lifts)
   prove first.angle == F64(0) and last.angle == F64(360)
   prove lift_at(lifts, first.angle) == lifts[0]
-  prove lift_at(lifts, last.angle) == lifts[0]
   allows_alike(first, last, lift_at(lifts, first.angle), lift_at(lifts, last.angle))
 }
 

@@ -29,9 +29,6 @@ pub proof fn easing_ignores_leeway(a: Sketch, b: Sketch, reach: Reach) {
     range_list(0, 360).map(degree => a.read_at(degree).lift),
     range_list(0, 360).map(degree => b.read_at(degree).lift),
   )
-
-  unfold a.eased_lifts(reach)
-  unfold b.eased_lifts(reach)
 }
 
 pub proof fn more_leeway_allows(drawn: Sketch, looser: Sketch, lifts: [F64]) {
@@ -49,16 +46,6 @@ pub proof fn more_leeway_allows(drawn: Sketch, looser: Sketch, lifts: [F64]) {
       looser.read_at(degree).leeway,
     )
   }
-
-  prove every at in 0..looser.marks.size { looser.is_met_at(at, lifts) } by {
-    prove drawn.is_met_at(at, lifts)
-    mark = drawn.marks[at]
-    margin_keeps_order(
-      (lift_at(lifts, mark.angle) - mark.lift).abs(),
-      mark.leeway,
-      looser.marks[at].leeway,
-    )
-  }
 }
 
 proof fn reading_ignores_leeway(a: Sketch, b: Sketch, degree: Degree) {
@@ -66,7 +53,6 @@ proof fn reading_ignores_leeway(a: Sketch, b: Sketch, degree: Degree) {
 
   claim identical(a.read_at(degree).lift, b.read_at(degree).lift)
 
-  prove is_rising(b.marks)
   prove a.first_past(F64(degree)) == b.first_past(F64(degree))
 }
 

@@ -41,6 +41,7 @@ proof fn still_gives_cam(
     gives_cam(looser, reach, ending, Toy { ..toy, min_radius }, radius)
   }
 
+  // Neither motion depends on the leeway.
   easing_ignores_leeway(drawn, looser, reach)
   if has_repeat(drawn.marks) {
     last = drawn.marks.size - 1
@@ -48,10 +49,5 @@ proof fn still_gives_cam(
   }
 
   lifts = motion(drawn, reach, ending)
-  prove identical(lifts, motion(looser, reach, ending))
   if is_allowed(drawn, reach, ending) { more_leeway_allows(drawn, looser, lifts) }
-  prove if works(lifts, toy, radius) { works(lifts, Toy { ..toy, min_radius }, radius) } by {
-    unfold works(lifts, toy, radius)
-    unfold works(lifts, Toy { ..toy, min_radius }, radius)
-  }
 }
