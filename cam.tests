@@ -13,9 +13,13 @@ const old_point = Point { x: 123.0, y: -456.0 }
 
 fn old_drawing(size: Size) -> List<Point> { List.filled(size, old_point) }
 
+// Also checks that a refusal leaves the array untouched.
 fn radius_for(lifts: [F64], toy: Toy) -> Int {
   var outline = old_drawing(lifts.size + 1)
-  cut(lifts, toy, edit outline)
+  cut(lifts, toy, edit outline) catch problem {
+    expect outline == old_drawing(lifts.size + 1)
+    fail problem
+  }
 }
 
 test "a still bird gets the radius that it started from" {
@@ -295,4 +299,42 @@ test "a cam grows until a small roller gets down between steep walls" {
 test "a point that overflows undercuts even the samples that are far from it" {
   misfit = misfit_of(List.filled_by(12, i => if i == 3 { F64.max_value() } else { 0.0 }), bird)
   expect misfit.offenses.count(offense => offense.is_undercut) == 12
+}
+
+test "a cam can pass at one size and fail at a larger one" {
+  lifts = [40.0, 40.0, 40.0, 40.0, 2.0, 0.0, 0.0, 5.0, 12.0]
+  toy = Toy { ..bird, roller_radius: 2.0, slope_limit: 80.0, tolerance: 0.01, box_width: 151 }
+  expect radius_for(lifts, Toy { ..toy, min_radius: 1 }) == 6
+  expect radius_for(lifts, Toy { ..toy, min_radius: 7 }) == 15
+}
+
+test "an odd box has its wall at half a millimeter" {
+  (lifts, toy) = (nods(360, 1, 7.5), Toy { ..bird, min_radius: 8 })
+  expect radius_for(lifts, Toy { ..toy, box_width: 31 }) == 8
+
+  misfit = misfit_of(lifts, Toy { ..toy, box_width: 30 })
+  expect misfit.radius == 8
+  expect misfit.offenses.map(offense => offense.angle) == List.filled_by(61, i => F64(150 + i))
+  for offense in misfit.offenses {
+    expect offense.hits_box and not offense.jams and not offense.is_undercut
+  }
+}
+
+test "offending angles needn't be whole" {
+  (lifts, toy) = ([0.0, 0.0, 0.0, 12.0, 0.0, 0.0, 0.0], Toy { ..bird, min_radius: 8 })
+  expect radius_for(lifts, Toy { ..toy, box_width: 151 }) == 19
+
+  misfit = misfit_of(lifts, Toy { ..toy, box_width: 40 })
+  expect misfit.radius == 8
+  expect misfit.offenses.map(offense => (offense.sample, offense.angle.to_fixed(3)))
+    == [(2, "102.857"), (4, "205.714")]
+  for offense in misfit.offenses {
+    expect offense.jams and not offense.is_undercut and not offense.hits_box
+    expect offense.slope.to_fixed(2) == "45.80"
+  }
+}
+
+test "cut accepts lifts beyond a million millimeters" {
+  toy = Toy { ..bird, min_radius: 8, box_width: 151 }
+  expect radius_for(raised(nods(360, 2, 20.0), 1e9), toy) == 22
 }

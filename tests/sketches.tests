@@ -261,6 +261,28 @@ test "a real bulge past the wall counts, however small" {
     == [(93.0, true), (147.0, true)]
 }
 
+test "the widest reach may be the answer" {
+  drawing = draw(ruled([(0.0, 0.0), (340.0, 12.0)], each(4.0, 1e6)))
+  expect drawing.choice() == (12, 45) and drawing.has_lift(0, 3.9901) and drawing.has_lift(350, 6.0)
+}
+
+test "a sketch's starting radius may already be too large for the box" {
+  widest = misfit_of(ruled_peck(0.1), Toy { ..bird, min_radius: 30, box_width: 82 })
+  offenses = widest.misfit.offenses
+  expect widest.reach == 3 and widest.misfit.radius == 30
+  expect offenses.map(offense => offense.angle) == List.filled_by(77, i => F64(82 + i))
+  expect offenses.all(offense => offense.hits_box and not (offense.jams or offense.is_undercut))
+}
+
+test "a tighter mark at 360 narrows the reach that a refusal names" {
+  marks = ruled([(0.0, 0.0), (340.0, 12.0)], 1.0) + ruled([(360.0, 0.0)], 0.5)
+  widest = misfit_of(marks, Toy { ..bird, box_width: 121 })
+  offenses = widest.misfit.offenses
+  expect widest.reach == 3 and widest.misfit.radius == 48
+  expect offenses.map(offense => offense.angle) == List.filled_by(10, i => F64(349 + i))
+  expect offenses.all(offense => offense.jams and not (offense.is_undercut or offense.hits_box))
+}
+
 test "if no reach is allowed, the marks that are missed are listed" {
   expect draw(step_between_degrees()) fails SketchProblem.no_reach([1, 2])
 }
