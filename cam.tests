@@ -1,49 +1,32 @@
 import random
-import ./motions { nods, raised }
-
-const bird = Toy {
-  roller_radius: 5.0,
-  slope_limit: 30.0,
-  tolerance: 0.2,
-  min_radius: 1,
-  box_width: 200,
-}
-
-const old_point = Point { x: 123.0, y: -456.0 }
-
-fn old_drawing(size: Size) -> List<Point> { List.filled(size, old_point) }
-
-// Also checks that a refusal leaves the array untouched.
-fn radius_for(lifts: [F64], toy: Toy) -> Int {
-  var outline = old_drawing(lifts.size + 1)
-  cut(lifts, toy, edit outline) catch problem {
-    expect outline == old_drawing(lifts.size + 1)
-    fail problem
-  }
-}
+import ./tests/helpers/calls { misfit_of, mistake_in, old_outline, old_point, radius_for }
+import ./tests/helpers/motions { nods, raised, sudden_peck }
+import ./tests/helpers/toys { bird, bird_from_1mm, pecker, roomy_bird }
 
 test "a still bird gets the radius that it started from" {
   radius = each(1, 8, 100)
-  expect radius_for([2.0, 2.0, 2.0], Toy { ..bird, min_radius: radius }) == radius
+  expect radius_for([2.0, 2.0, 2.0], Toy { ..roomy_bird, min_radius: radius }) == radius
 }
 
 // With n nods of height 2a around a mean height m, the steepest tangent is n * a / sqrt(m^2 - a^2).
 // For 30 degrees, m is 36.06 mm, of which 10 is a and 5 is the roller.
-test "a cam grows until it doesn't jam" { expect radius_for(nods(720, 2, 20.0), bird) == 22 }
+test "a cam grows until it doesn't jam" {
+  expect radius_for(nods(720, 2, 20.0), bird_from_1mm) == 22
+}
 
 // profile.tests works out this radius.
 test "a cam grows until the roller can follow its peaks" {
-  toy = Toy { ..bird, roller_radius: 10.0, slope_limit: 60.0 }
+  toy = Toy { ..bird_from_1mm, roller_radius: 10.0, slope_limit: 60.0 }
   expect radius_for(nods(720, 6, 10.0), toy) == 28
 }
 
 test "a cam may fill its box exactly" {
-  expect radius_for(nods(720, 2, 20.0), Toy { ..bird, box_width: 84 }) == 22
-  expect radius_for(nods(720, 2, 20.0), Toy { ..bird, box_width: 83 }) fails :no_fit(_)
+  expect radius_for(nods(720, 2, 20.0), Toy { ..bird_from_1mm, box_width: 84 }) == 22
+  expect radius_for(nods(720, 2, 20.0), Toy { ..bird_from_1mm, box_width: 83 }) fails :no_fit(_)
 }
 
 test "the widest box doesn't slow the search or overflow" {
-  widest = Toy { ..bird, box_width: Int.max_value() }
+  widest = Toy { ..bird_from_1mm, box_width: Int.max_value() }
   expect radius_for(nods(720, 2, 20.0), widest) == 22
   expect radius_for(nods(720, 2, 20.0), Toy {
     ..widest,
@@ -52,55 +35,50 @@ test "the widest box doesn't slow the search or overflow" {
 }
 
 test "the outline is closed, and the rest of the array is left alone" {
-  var outline = old_drawing(14)
-  radius = cut(nods(12, 1, 10.0), bird, edit outline)
+  var outline = old_outline(14)
+  radius = cut(nods(12, 1, 10.0), bird_from_1mm, edit outline)
   expect outline[0].y.is_near(F64(radius), 1e-9)
   expect outline[12] == outline[0] and outline[13] == old_point
 }
 
 test "the outline is untouched if no size fits" {
-  var outline = old_drawing(361)
-  expect cut(nods(360, 2, 20.0), Toy { ..bird, box_width: 60 }, edit outline) fails :no_fit(_)
-  expect outline == old_drawing(361)
-}
-
-fn mistake_in(lifts: [F64], toy: Toy, outline_size: Size = 4) -> BadInput? {
-  var outline = old_drawing(outline_size)
-  _ = cut(lifts, toy, edit outline) catch problem {
-    expect outline == old_drawing(outline_size)
-    return if problem is :bad_input(mistake) { mistake } else { none }
-  }
-
-  none
+  var outline = old_outline(361)
+  expect cut(
+    nods(360, 2, 20.0),
+    Toy { ..bird_from_1mm, box_width: 60 },
+    edit outline,
+  ) fails :no_fit(_)
+  expect outline == old_outline(361)
 }
 
 test "bad lifts and a short array are refused" {
-  expect mistake_in([], bird) == :too_few_lifts
-  expect mistake_in([0.0, 1.0], bird) == :too_few_lifts
-  expect mistake_in([0.0, each(F64.nan(), -F64.infinity()), 0.0], bird) == :lift_not_finite(1)
-  expect mistake_in([0.0, 1.0, 0.0], bird, each(0, 3)) == :outline_too_short
+  expect mistake_in([], bird_from_1mm) == :too_few_lifts
+  expect mistake_in([0.0, 1.0], bird_from_1mm) == :too_few_lifts
+  expect mistake_in([0.0, each(F64.nan(), -F64.infinity()), 0.0], bird_from_1mm)
+    == :lift_not_finite(1)
+  expect mistake_in([0.0, 1.0, 0.0], bird_from_1mm, each(0, 3)) == :outline_too_short
 }
 
 test "a toy that can't be built is refused" {
   lifts = [0.0, 1.0, 0.0]
   size = each(0.0, -1.0, F64.nan(), F64.infinity())
-  expect mistake_in(lifts, Toy { ..bird, roller_radius: size }) == :roller_radius
-  expect mistake_in(lifts, Toy { ..bird, slope_limit: size }) == :slope_limit
-  expect mistake_in(lifts, Toy { ..bird, slope_limit: 90.0 }) == :slope_limit
-  expect mistake_in(lifts, Toy { ..bird, tolerance: size }) == :tolerance
-  expect mistake_in(lifts, Toy { ..bird, tolerance: 5.0 }) == :tolerance
-  expect mistake_in(lifts, Toy { ..bird, min_radius: 0 }) == :min_radius
-  expect mistake_in(lifts, Toy { ..bird, box_width: 0 }) == :box_width
+  expect mistake_in(lifts, Toy { ..bird_from_1mm, roller_radius: size }) == :roller_radius
+  expect mistake_in(lifts, Toy { ..bird_from_1mm, slope_limit: size }) == :slope_limit
+  expect mistake_in(lifts, Toy { ..bird_from_1mm, slope_limit: 90.0 }) == :slope_limit
+  expect mistake_in(lifts, Toy { ..bird_from_1mm, tolerance: size }) == :tolerance
+  expect mistake_in(lifts, Toy { ..bird_from_1mm, tolerance: 5.0 }) == :tolerance
+  expect mistake_in(lifts, Toy { ..bird_from_1mm, min_radius: 0 }) == :min_radius
+  expect mistake_in(lifts, Toy { ..bird_from_1mm, box_width: 0 }) == :box_width
 }
 
 test "a tolerance that's lost in rounding is named, and isn't blamed on the motion" {
   still = List.filled(360, 0.0)
-  toy = Toy { ..bird, tolerance: F64.epsilon() }
+  toy = Toy { ..bird_from_1mm, tolerance: F64.epsilon() }
   expect radius_for(still, toy) fails :bad_input(:tolerance)
 }
 
 test "the finest tolerance works with the largest roller, and neither can go further" {
-  toy = Toy { ..bird, roller_radius: 1e6, tolerance: 1e-9, min_radius: each(1, 100) }
+  toy = Toy { ..bird_from_1mm, roller_radius: 1e6, tolerance: 1e-9, min_radius: each(1, 100) }
   still = List.filled(each(3, 360), 0.0)
   expect radius_for(still, toy) == toy.min_radius
   expect radius_for(still, Toy { ..toy, roller_radius: 1.001e6 }) fails :bad_input(:roller_radius)
@@ -169,14 +147,9 @@ test "as each bad argument is mended, the next one is named" {
   expect mistake_in(lifts, toy, 4) is none
 }
 
-fn misfit_of(lifts: [F64], toy: Toy) -> Misfit {
-  radius = radius_for(lifts, toy) catch :no_fit(misfit) { return misfit }
-  panic("a radius of {radius} fits")
-}
-
 test "a sudden drop is listed by the angles on each side of it" {
   snail = List.filled_by(36, i => F64((i + 27) % 36) / 3.5)
-  misfit = misfit_of(snail, Toy { ..bird, box_width: 80 })
+  misfit = misfit_of(snail, Toy { ..bird_from_1mm, box_width: 80 })
   expect misfit.radius == 30
   expect misfit.offenses.map(offense => (offense.sample, offense.angle)) == [(8, 80.0), (9, 90.0)]
   expect misfit.offenses.all(offense => offense.jams)
@@ -192,7 +165,7 @@ test "a sudden drop is listed by the angles on each side of it" {
 }
 
 test "peaks that are too sharp are listed as undercut" {
-  toy = Toy { ..bird, roller_radius: 10.0, slope_limit: 60.0, box_width: 74 }
+  toy = Toy { ..bird_from_1mm, roller_radius: 10.0, slope_limit: 60.0, box_width: 74 }
   misfit = misfit_of(nods(360, 6, 10.0), toy)
   expect misfit.radius == 27
   expect misfit.offenses.all(offense => offense.is_undercut and not offense.jams)
@@ -211,33 +184,32 @@ test "if the first radius is already too large, the angles that hit the box are 
 }
 
 test "a cam that just reaches the wall still fits when its lifts are raised" {
-  toy = Toy { ..bird, min_radius: 8 }
-  expect radius_for(raised(nods(360, 2, 20.0), 44.4), Toy { ..toy, box_width: 84 }) == 22
-  expect radius_for(raised(nods(360, 1, 7.0), 9.1), Toy { ..toy, box_width: 30 }) == 8
+  expect radius_for(raised(nods(360, 2, 20.0), 44.4), Toy { ..bird, box_width: 84 }) == 22
+  expect radius_for(raised(nods(360, 1, 7.0), 9.1), Toy { ..bird, box_width: 30 }) == 8
 }
 
 test "raising the lifts doesn't change the radius that's named when no size fits" {
   lifts = raised(nods(360, 2, 20.0), each(0.0, 44.4))
-  misfit = misfit_of(lifts, Toy { ..bird, min_radius: 8, box_width: 82 })
+  misfit = misfit_of(lifts, Toy { ..bird, box_width: 82 })
   expect misfit.radius == 21 and misfit.offenses.size == 24
   expect misfit.offenses[0].angle == 34.0 and misfit.offenses[23].angle == 326.0
 }
 
 test "a cam that's a millionth past the wall hits it" {
   lifts = raised(nods(360, 1, 7.000001), 9.1)
-  misfit = misfit_of(lifts, Toy { ..bird, min_radius: 8, box_width: 30 })
+  misfit = misfit_of(lifts, Toy { ..bird, box_width: 30 })
   expect misfit.radius == 8
   expect misfit.offenses.map(offense => (offense.angle, offense.hits_box)) == [(180.0, true)]
 }
 
 test "lifts that overflow a float don't fit" {
-  misfit = misfit_of([-F64.max_value(), F64.max_value(), 0.0], bird)
+  misfit = misfit_of([-F64.max_value(), F64.max_value(), 0.0], bird_from_1mm)
   expect misfit.offenses.size == 3
 }
 
 test "a cam grows until the roller fits in a notch that's one sample wide" {
   notched = List.filled_by(24, i => if i == 6 { 0.0 } else { 4.0 })
-  toy = Toy { ..bird, slope_limit: 60.0 }
+  toy = Toy { ..bird_from_1mm, slope_limit: 60.0 }
   loose_radius = radius_for(notched, Toy { ..toy, tolerance: 4.0 })
   expect radius_for(notched, toy) > loose_radius
 
@@ -246,38 +218,28 @@ test "a cam grows until the roller fits in a notch that's one sample wide" {
   expect misfit.offenses.all(offense => offense.is_undercut and not offense.jams)
 }
 
-const peck = [0.0, 0.0, 0.0, 10.0, 0.0, 0.0, 0.0, 0.0, 0.0, 0.0, 0.0, 0.0]
-
-const pecker = Toy {
-  roller_radius: 8.0,
-  slope_limit: 45.0,
-  tolerance: 0.5,
-  min_radius: 8,
-  box_width: 150,
-}
-
 // Beside the peck, the roller rests 0.628 mm too high at a radius of 12, 0.507 at 13 and 0.41
 // at 14.
 test "the tolerance limits how high the roller rests" {
   (tolerance, radius) = each((0.5, 14), (0.62, 13), (0.63, 12))
-  expect radius_for(peck, Toy { ..pecker, tolerance }) == radius
+  expect radius_for(sudden_peck, Toy { ..pecker, tolerance }) == radius
 }
 
 test "a roller may rest too high by exactly the tolerance" {
-  profile = Profile.new(peck, 12, 8.0)
+  profile = Profile.new(sudden_peck, 12, 8.0)
   (before, after) = (profile.landing(profile.outline(), 2), profile.landing(profile.outline(), 4))
   excess = max(before.height, after.height) - (12.0 + 8.0)
-  expect radius_for(peck, Toy { ..pecker, tolerance: excess }) == 12
-  expect radius_for(peck, Toy { ..pecker, tolerance: excess - 1e-14 }) == 13
+  expect radius_for(sudden_peck, Toy { ..pecker, tolerance: excess }) == 12
+  expect radius_for(sudden_peck, Toy { ..pecker, tolerance: excess - 1e-14 }) == 13
 }
 
 test "the angles where the roller rests too high are listed as undercut" {
-  var outline = old_drawing(13)
+  var outline = old_outline(13)
   toy = Toy { ..pecker, box_width: 47 }
-  expect cut(peck, toy, edit outline) fails :no_fit(_)
-  expect outline == old_drawing(13)
+  expect cut(sudden_peck, toy, edit outline) fails :no_fit(_)
+  expect outline == old_outline(13)
 
-  misfit = misfit_of(peck, toy)
+  misfit = misfit_of(sudden_peck, toy)
   expect misfit.radius == 13
   expect misfit.offenses.map(offense => offense.angle) == [60.0, 120.0]
   for offense in misfit.offenses {
@@ -297,22 +259,23 @@ test "a cam grows until a small roller gets down between steep walls" {
 }
 
 test "a point that overflows undercuts even the samples that are far from it" {
-  misfit = misfit_of(List.filled_by(12, i => if i == 3 { F64.max_value() } else { 0.0 }), bird)
+  misfit =
+    misfit_of(List.filled_by(12, i => if i == 3 { F64.max_value() } else { 0.0 }), bird_from_1mm)
   expect misfit.offenses.count(offense => offense.is_undercut) == 12
 }
 
 test "a cam can pass at one size and fail at a larger one" {
   lifts = [40.0, 40.0, 40.0, 40.0, 2.0, 0.0, 0.0, 5.0, 12.0]
-  toy = Toy { ..bird, roller_radius: 2.0, slope_limit: 80.0, tolerance: 0.01, box_width: 151 }
+  toy = Toy { ..bird, roller_radius: 2.0, slope_limit: 80.0, tolerance: 0.01 }
   expect radius_for(lifts, Toy { ..toy, min_radius: 1 }) == 6
   expect radius_for(lifts, Toy { ..toy, min_radius: 7 }) == 15
 }
 
 test "an odd box has its wall at half a millimeter" {
-  (lifts, toy) = (nods(360, 1, 7.5), Toy { ..bird, min_radius: 8 })
-  expect radius_for(lifts, Toy { ..toy, box_width: 31 }) == 8
+  lifts = nods(360, 1, 7.5)
+  expect radius_for(lifts, Toy { ..bird, box_width: 31 }) == 8
 
-  misfit = misfit_of(lifts, Toy { ..toy, box_width: 30 })
+  misfit = misfit_of(lifts, Toy { ..bird, box_width: 30 })
   expect misfit.radius == 8
   expect misfit.offenses.map(offense => offense.angle) == List.filled_by(61, i => F64(150 + i))
   for offense in misfit.offenses {
@@ -321,10 +284,10 @@ test "an odd box has its wall at half a millimeter" {
 }
 
 test "offending angles needn't be whole" {
-  (lifts, toy) = ([0.0, 0.0, 0.0, 12.0, 0.0, 0.0, 0.0], Toy { ..bird, min_radius: 8 })
-  expect radius_for(lifts, Toy { ..toy, box_width: 151 }) == 19
+  lifts = [0.0, 0.0, 0.0, 12.0, 0.0, 0.0, 0.0]
+  expect radius_for(lifts, bird) == 19
 
-  misfit = misfit_of(lifts, Toy { ..toy, box_width: 40 })
+  misfit = misfit_of(lifts, Toy { ..bird, box_width: 40 })
   expect misfit.radius == 8
   expect misfit.offenses.map(offense => (offense.sample, offense.angle.to_fixed(3)))
     == [(2, "102.857"), (4, "205.714")]
@@ -335,6 +298,5 @@ test "offending angles needn't be whole" {
 }
 
 test "cut accepts lifts beyond a million millimeters" {
-  toy = Toy { ..bird, min_radius: 8, box_width: 151 }
-  expect radius_for(raised(nods(360, 2, 20.0), 1e9), toy) == 22
+  expect radius_for(raised(nods(360, 2, 20.0), 1e9), bird) == 22
 }

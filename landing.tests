@@ -1,4 +1,4 @@
-fn at(x: F64, y: F64) -> Point { Point { x, y } }
+import ./tests/helpers/points { at }
 
 test "a corner stops a roller that doesn't pass beside it" {
   side = each(-1.0, 1.0)

@@ -1,4 +1,4 @@
-fn at(x: F64, y: F64) -> Point { Point { x, y } }
+import ./tests/helpers/points { at }
 
 test "the nearest place on a line is an end, or straight across" {
   (start, end) = (at(1.0, 1.0), at(5.0, 1.0))

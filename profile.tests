@@ -1,4 +1,4 @@
-import ./motions { nods, off_center_disc }
+import ./tests/helpers/motions { nods, off_center_disc }
 
 fn Point.is_at(self, x: F64, y: F64) -> Bool { @x.is_near(x, 1e-9) and @y.is_near(y, 1e-9) }
 

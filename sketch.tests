@@ -1,4 +1,6 @@
-import ./motions { marked, ruled, ruled_peck, step_between_degrees, tight_pose, traced_nods }
+import ./tests/helpers/motions {
+  marked, ruled, ruled_peck, step_between_degrees, tight_pose, traced_nods,
+}
 
 test "the lift and the leeway run straight between marks, and from the last round to the first" {
   marks = marked([(100.0, 0.0, 1.0), (140.0, 8.0, 5.0)])

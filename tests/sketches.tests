@@ -1,49 +1,14 @@
 // Cuts cams from sketches whose answers are known, and then from generated ones.
 
 import random
-import ../cam { BadSketchInput, EasedMisfit, Misfit, Offense, SketchProblem, Toy, cut, cut_sketch }
-import ../motions {
+import /cam { EasedMisfit, Misfit, Offense, SketchProblem, Toy }
+import /sketch { Mark }
+import ./helpers/calls { draw, radius_for, sketch_misfit_of, sketch_mistake_in }
+import ./helpers/motions {
   closed, marked, nods, raised, ruled, ruled_peck, step_between_degrees, tight_pose, traced,
   traced_nods,
 }
-import ../point { Point }
-import ../sketch { Mark }
-
-const bird = Toy {
-  roller_radius: 5.0,
-  slope_limit: 30.0,
-  tolerance: 0.2,
-  min_radius: 8,
-  box_width: 151,
-}
-
-const old_point = Point { x: 123.0, y: -456.0 }
-const old_lift = 789.0
-
-data Drawing { radius: Int, reach: Int, lifts: List<F64> }
-
-// Also checks what every call has to leave in the two arrays.
-fn draw(
-  marks: [Mark],
-  toy: Toy = bird,
-  outline_size: Size = 363,
-  lifts_size: Size = 363,
-) -> Drawing {
-  var outline = List.filled(outline_size, old_point), lifts = List.filled(lifts_size, old_lift)
-  made = cut_sketch(marks, toy, edit outline, edit lifts) catch problem {
-    expect outline.all(point => point == old_point) and lifts.all(lift => lift == old_lift)
-    fail problem
-  }
-
-  var expected = List.filled(outline_size, old_point)
-  expect cut(lifts[..360], toy, edit expected) == made.radius
-  expect outline == expected and lifts[360..].all(lift => lift == old_lift)
-  Drawing { radius: made.radius, reach: made.reach, lifts: lifts[..360] }
-}
-
-fn Drawing.choice(self) -> (Int, Int) { (@radius, @reach) }
-
-fn Drawing.has_lift(self, degree: Size, lift: F64) -> Bool { (@lifts[degree] - lift).abs() <= 5e-5 }
+import ./helpers/toys { bird }
 
 test "a ruled peck gets a smaller cam once its corners are eased" {
   drawing = draw(ruled_peck(0.1))
@@ -145,8 +110,8 @@ test "a repeat that's far off is listed, whatever else is wrong" {
 
 test "if both motions have the widest reach, the offenses are those without the repeat" {
   (drop, toy) = (ruled([(0.0, 0.0), (340.0, 12.0)], 1.0), Toy { ..bird, box_width: 121 })
-  widest = misfit_of(drop + ruled([(360.0, 0.01)], 1.0), toy)
-  expect widest == misfit_of(drop, toy) and widest.reach == 8 and widest.misfit.radius == 48
+  widest = sketch_misfit_of(drop + ruled([(360.0, 0.01)], 1.0), toy)
+  expect widest == sketch_misfit_of(drop, toy) and widest.reach == 8 and widest.misfit.radius == 48
 }
 
 test "more leeway doesn't lose the cam of a sketch whose ends differ" {
@@ -171,13 +136,8 @@ test "a smaller starting radius doesn't lose the cam, or make it larger" {
   expect drawing.choice() == (43, 4) and drawing.has_lift(0, 0.48) and drawing.has_lift(350, 5.0)
 }
 
-fn misfit_of(marks: [Mark], toy: Toy = bird) -> EasedMisfit {
-  drawing = draw(marks, toy) catch SketchProblem.no_fit(widest) { return widest }
-  panic("a radius of {drawing.radius} fits")
-}
-
 test "if no size fits, the reach that's named keeps to the last mark too" {
-  widest = misfit_of(drop_past_the_start(), Toy { ..bird, box_width: 81 })
+  widest = sketch_misfit_of(drop_past_the_start(), Toy { ..bird, box_width: 81 })
   expect widest.reach == 9 and widest.misfit.radius == 30
   expect widest.misfit.offenses.map(offense => offense.sample) == List.filled_by(14, i => 343 + i)
 }
@@ -209,7 +169,7 @@ fn tracing_a_pixel_off(leeway: F64) -> List<Mark> {
 }
 
 test "a tracing whose ends are a pixel apart needs two pixels of leeway" {
-  widest = misfit_of(tracing_a_pixel_off(0.25))
+  widest = sketch_misfit_of(tracing_a_pixel_off(0.25))
   expect widest.reach == 0 and widest.misfit.radius == 55
   expect draw(tracing_a_pixel_off(0.5)).choice() == (8, 5)
 }
@@ -255,7 +215,7 @@ test "a raised sketch may just reach the wall" {
 }
 
 test "a real bulge past the wall counts, however small" {
-  widest = misfit_of(ruled_peck(0.1), Toy { ..bird, box_width: 42 })
+  widest = sketch_misfit_of(ruled_peck(0.1), Toy { ..bird, box_width: 42 })
   expect widest.reach == 3 and widest.misfit.radius == 9
   expect widest.misfit.offenses.map(offense => (offense.angle, offense.hits_box))
     == [(93.0, true), (147.0, true)]
@@ -267,7 +227,7 @@ test "the widest reach may be the answer" {
 }
 
 test "a sketch's starting radius may already be too large for the box" {
-  widest = misfit_of(ruled_peck(0.1), Toy { ..bird, min_radius: 30, box_width: 82 })
+  widest = sketch_misfit_of(ruled_peck(0.1), Toy { ..bird, min_radius: 30, box_width: 82 })
   offenses = widest.misfit.offenses
   expect widest.reach == 3 and widest.misfit.radius == 30
   expect offenses.map(offense => offense.angle) == List.filled_by(77, i => F64(82 + i))
@@ -276,7 +236,7 @@ test "a sketch's starting radius may already be too large for the box" {
 
 test "a tighter mark at 360 narrows the reach that a refusal names" {
   marks = ruled([(0.0, 0.0), (340.0, 12.0)], 1.0) + ruled([(360.0, 0.0)], 0.5)
-  widest = misfit_of(marks, Toy { ..bird, box_width: 121 })
+  widest = sketch_misfit_of(marks, Toy { ..bird, box_width: 121 })
   offenses = widest.misfit.offenses
   expect widest.reach == 3 and widest.misfit.radius == 48
   expect offenses.map(offense => offense.angle) == List.filled_by(10, i => F64(349 + i))
@@ -294,73 +254,64 @@ test "the widest box doesn't slow the search or overflow" {
   expect draw(ruled_peck(0.1), too_large) fails SketchProblem.no_fit(_)
 }
 
-fn mistake_in(
-  marks: [Mark],
-  toy: Toy = bird,
-  outline_size: Size = 361,
-  lifts_size: Size = 360,
-) -> BadSketchInput? {
-  _ = draw(marks, toy, outline_size, lifts_size) catch SketchProblem.bad_input(mistake) {
-    return mistake
-  }
-
-  none
-}
-
 test "an angle has to be within the turn, and past the one before" {
   angle = each(360.001, 360.0 + 256.0 * F64.epsilon(), -1e-300, F64.nan(), F64.infinity())
-  expect mistake_in(marked([(angle, 0.0, 1.0)])) == :angle(0)
-  expect mistake_in(marked([(0.0, 0.0, 1.0), (angle, 0.0, 1.0)])) == :angle(1)
-  expect mistake_in(marked([(90.0, 0.0, 1.0), (each(90.0, 89.0), 5.0, 0.0)])) == :angle(1)
+  expect sketch_mistake_in(marked([(angle, 0.0, 1.0)])) == :angle(0)
+  expect sketch_mistake_in(marked([(0.0, 0.0, 1.0), (angle, 0.0, 1.0)])) == :angle(1)
+  expect sketch_mistake_in(marked([(90.0, 0.0, 1.0), (each(90.0, 89.0), 5.0, 0.0)])) == :angle(1)
 }
 
 test "no mark may follow one at 360 degrees" {
-  expect mistake_in(marked([(0.0, 0.0, 1.0), (360.0, 0.0, 1.0), (360.0, 0.0, 1.0)])) == :angle(2)
-  expect mistake_in(marked([(360.0, 0.0, 1.0), (each(0.0, 90.0), 0.0, 1.0)])) == :angle(1)
+  expect sketch_mistake_in(marked([(0.0, 0.0, 1.0), (360.0, 0.0, 1.0), (360.0, 0.0, 1.0)]))
+    == :angle(2)
+  expect sketch_mistake_in(marked([(360.0, 0.0, 1.0), (each(0.0, 90.0), 0.0, 1.0)])) == :angle(1)
 }
 
 test "a mark at 360 degrees has the same ranges as any other, even if it's a repeat" {
   first = (each(0.0, 90.0), 0.0, 1.0)
-  expect mistake_in(marked([first, (360.0, 0.0, 0.0)])) == :leeway(1)
-  expect mistake_in(marked([first, (360.0, each(1000000.001, F64.nan()), 1.0)])) == :lift(1)
+  expect sketch_mistake_in(marked([first, (360.0, 0.0, 0.0)])) == :leeway(1)
+  expect sketch_mistake_in(marked([first, (360.0, each(1000000.001, F64.nan()), 1.0)])) == :lift(1)
 }
 
 test "a lift may reach a million millimeters, and no further" {
   side = each(-1.0, 1.0)
-  expect mistake_in(marked([(0.0, side * 1e6, 1.0)])) is none
-  expect mistake_in(marked([(0.0, side * each(1000000.001, F64.nan()), 1.0)])) == :lift(0)
+  expect sketch_mistake_in(marked([(0.0, side * 1e6, 1.0)])) is none
+  expect sketch_mistake_in(marked([(0.0, side * each(1000000.001, F64.nan()), 1.0)])) == :lift(0)
 }
 
 test "a leeway may reach either end of its range, and no further" {
-  for leeway in [0.001, 1e6] { expect mistake_in(marked([(0.0, 0.0, leeway)])) is none }
+  for leeway in [0.001, 1e6] {
+    expect sketch_mistake_in(marked([(0.0, 0.0, leeway)])) is none
+  }
+
   for leeway in [0.000999, -1.0, 1000000.001, F64.nan()] {
-    expect mistake_in(marked([(0.0, 0.0, leeway)])) == :leeway(0)
+    expect sketch_mistake_in(marked([(0.0, 0.0, leeway)])) == :leeway(0)
   }
 }
 
 test "the outline's room is named before the lifts'" {
-  expect mistake_in(ruled_peck(0.1), bird, 360, 359) == :outline_too_short
-  expect mistake_in(ruled_peck(0.1), bird, 361, 359) == :lifts_too_short
-  expect mistake_in(ruled_peck(0.1), bird, 361, 360) is none
+  expect sketch_mistake_in(ruled_peck(0.1), bird, 360, 359) == :outline_too_short
+  expect sketch_mistake_in(ruled_peck(0.1), bird, 361, 359) == :lifts_too_short
+  expect sketch_mistake_in(ruled_peck(0.1), bird, 361, 360) is none
 }
 
 test "as each bad argument is mended, the next one is named" {
   var toy = Toy { ..bird, slope_limit: 90.0, box_width: 0 }
-  expect mistake_in([], toy, 0, 0) == :no_marks
+  expect sketch_mistake_in([], toy, 0, 0) == :no_marks
   var marks = marked([(-1.0, 2e6, 0.0), (400.0, 0.0, 1.0)])
-  expect mistake_in(marks, toy, 0, 0) == :angle(0)
+  expect sketch_mistake_in(marks, toy, 0, 0) == :angle(0)
   marks[0].angle = 0.0
-  expect mistake_in(marks, toy, 0, 0) == :lift(0)
+  expect sketch_mistake_in(marks, toy, 0, 0) == :lift(0)
   marks[0].lift = 0.0
-  expect mistake_in(marks, toy) == :leeway(0)
+  expect sketch_mistake_in(marks, toy) == :leeway(0)
   marks[0].leeway = 1.0
-  expect mistake_in(marks, toy, 0, 0) == :angle(1)
+  expect sketch_mistake_in(marks, toy, 0, 0) == :angle(1)
   marks[1].angle = 40.0
-  expect mistake_in(marks, toy, 0, 0) == :toy(:slope_limit)
+  expect sketch_mistake_in(marks, toy, 0, 0) == :toy(:slope_limit)
   toy.slope_limit = 30.0
-  expect mistake_in(marks, toy, 0, 0) == :toy(:box_width)
+  expect sketch_mistake_in(marks, toy, 0, 0) == :toy(:box_width)
   toy.box_width = 151
-  expect mistake_in(marks, toy, 0, 0) == :outline_too_short
+  expect sketch_mistake_in(marks, toy, 0, 0) == :outline_too_short
 }
 
 // A plain version of the rules, which shares only `cut` with the library's.
@@ -433,13 +384,13 @@ fn try_each_easing(marks: [Mark], toy: Toy) -> List<Trial> {
     motions.push((false, plainly_read(marks.filter(mark => mark.angle < 360.0))))
   }
 
-  var trials = List<Trial>(), outline = List.filled(361, old_point)
+  var trials = List<Trial>()
   for (has_last_mark, readings) in motions {
     for reach in 0..=45 {
       lifts = plainly_eased(readings, reach)
       if not plainly_follows(lifts, marks, whole) { continue }
 
-      radius = cut(lifts, toy, edit outline) catch :no_fit(Misfit { radius, offenses }) {
+      radius = radius_for(lifts, toy) catch :no_fit(Misfit { radius, offenses }) {
         trials.push(Trial { reach, has_last_mark, lifts, radius, offenses })
         continue
       }

@@ -1,19 +1,13 @@
 // Cuts cams that just reach the box's wall, and cams that just pass it.
 
 import random
-import ../cam { Misfit, Toy, cut, cut_sketch }
-import ../motions { nods, raised, traced }
-import ../point { Point }
+import /cam { Misfit, SketchProblem, Toy }
+import ./helpers/calls { cam_for, draw, radius_for }
+import ./helpers/motions { nods, raised, traced }
+import ./helpers/toys { bird }
 
-const bird = Toy {
-  roller_radius: 5.0,
-  slope_limit: 30.0,
-  tolerance: 0.2,
-  min_radius: 8,
-  box_width: 400,
-}
-
-const axle = Point { x: 0.0, y: 0.0 }
+// The box is far from any cam below, so that a test can find a cam's radius before it closes in.
+const unboxed_bird = Toy { ..bird, box_width: 400 }
 
 // The radius that's given or named, and the samples that offend, if any do.
 data Answer { radius: Int, offenders: List<Size> = [] }
@@ -23,14 +17,12 @@ fn refusal(misfit: Misfit) -> Answer {
 }
 
 fn answer_for(lifts: [F64], toy: Toy) -> Answer {
-  var outline = List.filled(lifts.size + 1, axle)
-  radius = cut(lifts, toy, edit outline) catch :no_fit(misfit) { return refusal(misfit) }
+  radius = radius_for(lifts, toy) catch :no_fit(misfit) { return refusal(misfit) }
   Answer { radius }
 }
 
 fn answer_for_tracing(lifts: [F64], toy: Toy) -> Answer {
-  var outline = List.filled(361, axle), eased = List.filled(360, 0.0)
-  made = cut_sketch(traced(lifts, 0.001), toy, edit outline, edit eased) catch :no_fit(widest) {
+  made = draw(traced(lifts, 0.001), toy) catch SketchProblem.no_fit(widest) {
     return refusal(widest.misfit)
   }
 
@@ -49,7 +41,7 @@ test "in a box with no room to spare, the answer is the same from any height" {
   for _ in 0..300 {
     height = F64(1 + rng.below(60)) / 2.0
     lifts = nods([24, 72, 360][rng.below(3)], 1 + rng.below(3), height)
-    toy = Toy { ..bird, roller_radius: [0.5, 5.0, 12.3, 1e6][rng.below(4)] }
+    toy = Toy { ..unboxed_bird, roller_radius: [0.5, 5.0, 12.3, 1e6][rng.below(4)] }
     radius = answer_for(lifts, toy).radius
     filled = 2 * radius + ((2.0 * height).to_int() else never)
     higher = raised(lifts, any_base(edit rng))
@@ -66,7 +58,7 @@ test "so it is for a tracing" {
   for _ in 0..40 {
     height = 10 + rng.below(21)
     lifts = nods(360, 2, F64(height))
-    radius = answer_for_tracing(lifts, bird).radius
+    radius = answer_for_tracing(lifts, unboxed_bird).radius
     toy = Toy { ..bird, box_width: 2 * (radius + height) }
     expect answer_for_tracing(raised(lifts, any_base(edit rng)), toy) == Answer { radius }
   }
@@ -83,10 +75,11 @@ test "the highest lift may pass the wall by a billionth, and no more" {
 test "so may the wood beside it" {
   var accepted = 0, refused = 0
   for step in 0..40 {
-    var lifts = nods(360, 1, 7.0), outline = List.filled(361, axle)
+    var lifts = nods(360, 1, 7.0)
     lifts[181] -= 1e-6 * F64(step)
-    expect cut(lifts, bird, edit outline) == 8
-    bulge = outline[180].x.hypot(outline[180].y) - 15.0
+    made = cam_for(lifts, unboxed_bird)
+    expect made.radius == 8
+    bulge = made.outline[180].x.hypot(made.outline[180].y) - 15.0
     offenders = answer_for(lifts, Toy { ..bird, box_width: 30 }).offenders
     expect offenders == if bulge <= 1e-9 { [] } else { [180] }
     if offenders.is_empty() { accepted += 1 } else { refused += 1 }

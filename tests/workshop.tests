@@ -3,8 +3,12 @@
 
 import math { pi, tau }
 import random
-import ../cam { Misfit, Toy, cut }
-import ../point { Point }
+import /cam { Misfit, Toy }
+import /point { Point }
+import ./helpers/calls { Cam, cam_for, radius_for }
+import ./helpers/motions { nods, sudden_peck }
+import ./helpers/points { axle }
+import ./helpers/toys { bird, pecker, roomy_bird }
 
 // Rounding may move a measurement by this much, in millimeters or degrees.
 const slack = 1e-7
@@ -188,8 +192,6 @@ fn resting_leans(outline: [Point], roller: F64) -> List<F64> {
   leans
 }
 
-const axle = Point { x: 0.0, y: 0.0 }
-
 fn expect_working_cam(lifts: [F64], toy: Toy, radius: Int, outline: [Point]) {
   expect outline[lifts.size] == outline[0]
   expect not crosses_itself(outline)
@@ -334,9 +336,7 @@ fn expect_true_misfit(lifts: [F64], toy: Toy, misfit: Misfit) {
 
 // Returns true if a cam was cut.
 fn check_cut(lifts: [F64], toy: Toy) -> Bool {
-  var outline = List.filled(lifts.size + 1, axle)
-  radius = cut(lifts, toy, edit outline) catch :no_fit(misfit) {
-    expect outline.all(point => point == axle)
+  Cam { radius, outline } = cam_for(lifts, toy) catch :no_fit(misfit) {
     expect_true_misfit(lifts, toy, misfit)
     for any_radius in toy.min_radius..=toy.box_width / 2 {
       expect breaks_a_rule(lifts, toy, any_radius, -slack)
@@ -391,9 +391,8 @@ test "a cam grows until the roller's center is out of the wood" {
 // roller lands on a straight line of the outline, which leans by 34.
 test "a cam grows until the line that the roller rests on doesn't jam" {
   lifts = motion([0.0, 1.0, 9.0, 0.0, 1.0, 8.0, 8.0, 6.0], :straight, 24)
-  toy = Toy { ..bird, roller_radius: 8.0 }
-  var outline = List.filled(25, axle)
-  radius = cut(lifts, toy, edit outline)
+  toy = Toy { ..roomy_bird, roller_radius: 8.0 }
+  Cam { radius, outline } = cam_for(lifts, toy)
   for center in wanted_centers(lifts, toy, radius) {
     expect resting_leans(upright(outline, center), 8.0).all(push => push <= 30.0)
   }
@@ -409,11 +408,8 @@ test "a roller may rest on two places at once" {
 // At a radius of 12, the wood pokes less than 0.5 mm into the roller at 60 and 120 degrees. But it
 // comes from the side, and so lifts it by 0.63.
 test "a cam grows until the roller rests within the tolerance of its lift" {
-  peck = List.filled_by(12, i => if i == 3 { 10.0 } else { 0.0 })
-  toy = Toy { roller_radius: 8.0, slope_limit: 45.0, tolerance: 0.5, min_radius: 8, box_width: 150 }
-  var outline = List.filled(13, axle)
-  radius = cut(peck, toy, edit outline)
-  for center in wanted_centers(peck, toy, radius) {
+  Cam { radius, outline } = cam_for(sudden_peck, pecker)
+  for center in wanted_centers(sudden_peck, pecker, radius) {
     expect resting_height(upright(outline, center), 8.0) - distance(axle, center) <= 0.5
   }
 
@@ -421,16 +417,16 @@ test "a cam grows until the roller rests within the tolerance of its lift" {
 }
 
 test "so it does beside a sudden step, whose wood pokes into the roller's side" {
-  (lifts, toy) = (motion([0.0, 16.0, 16.0, 16.0], :sudden, 24), Toy { ..bird, slope_limit: 60.0 })
+  (lifts, toy) =
+    (motion([0.0, 16.0, 16.0, 16.0], :sudden, 24), Toy { ..roomy_bird, slope_limit: 60.0 })
   expect ride(lifts, toy).lift_error(lifts, toy) <= toy.tolerance
 }
 
 test "README.md's two nods work on the bench, finely or coarsely sampled" {
   (samples, radius) = each((360, 22), (24, 24))
   toy = Toy { ..bird, box_width: 100 }
-  var outline = List.filled(samples + 1, axle)
-  expect cut(two_nods(samples), toy, edit outline) == radius
-  expect check_cut(two_nods(samples), toy)
+  expect radius_for(nods(samples, 2, 20.0), toy) == radius
+  expect check_cut(nods(samples, 2, 20.0), toy)
 }
 
 test "so it is for any roller, tolerance and first radius" (
@@ -517,20 +513,11 @@ test "so it is for sudden pecks, whose steep sides lift the roller by more than 
 
 const ride_steps = 3600
 
-const bird = Toy {
-  roller_radius: 5.0,
-  slope_limit: 30.0,
-  tolerance: 0.2,
-  min_radius: 8,
-  box_width: 200,
-}
-
 // How high the roller's center rests at each step, on a cam of this radius.
 data Ride { radius: Int, heights: List<F64> }
 
 fn ride(lifts: [F64], toy: Toy) -> Ride {
-  var outline = List.filled(lifts.size + 1, axle)
-  radius = cut(lifts, toy, edit outline)
+  Cam { radius, outline } = cam_for(lifts, toy)
   heights = List.filled_by(ride_steps, step => {
     turn = tau * F64(step) / F64(ride_steps)
     resting_height(upright(outline, Point { x: turn.sin(), y: turn.cos() }), toy.roller_radius)
@@ -561,49 +548,43 @@ fn Ride.steepest_slope(self) -> F64 {
   slope
 }
 
-fn two_nods(samples: Size) -> List<F64> { motion([0.0, 20.0, 0.0, 20.0], :smooth, samples) }
-
 test "with 360 samples, a smooth motion is followed between them too" {
-  turned = ride(two_nods(360), bird)
-  expect turned.lift_error(two_nods(ride_steps), bird) < 0.003
+  turned = ride(nods(360, 2, 20.0), roomy_bird)
+  expect turned.lift_error(nods(ride_steps, 2, 20.0), roomy_bird) < 0.003
   expect turned.steepest_slope().is_near(29.7, 0.05)
 }
 
 test "with 24 samples, the roller strays between them and climbs more steeply than the limit" {
-  turned = ride(two_nods(24), bird)
-  expect turned.lift_error(two_nods(ride_steps), bird).is_near(0.62, 0.005)
+  turned = ride(nods(24, 2, 20.0), roomy_bird)
+  expect turned.lift_error(nods(ride_steps, 2, 20.0), roomy_bird).is_near(0.62, 0.005)
   expect turned.steepest_slope().is_near(34.1, 0.05)
 }
 
 test "with 3 samples, even a still bird gets a steep triangle" {
-  turned = ride([0.0, 0.0, 0.0], Toy { ..bird, min_radius: 30 })
+  turned = ride([0.0, 0.0, 0.0], Toy { ..roomy_bird, min_radius: 30 })
   expect turned.steepest_slope().is_near(52.4, 0.1)
 }
 
 test "with 3 samples, a line can pass much nearer to the axle than the radius" {
-  var outline = List.filled(4, axle)
-  expect cut([0.0, 15.0, 0.0], bird, edit outline) == 8
-  expect gap(axle, outline).is_near(2.5, 0.05)
+  made = cam_for([0.0, 15.0, 0.0], roomy_bird)
+  expect made.radius == 8 and gap(axle, made.outline).is_near(2.5, 0.05)
 }
 
 test "the ends of a rest at the top bulge, so it doesn't fit a box with no play" {
   lifts = motion([0.0, 15.0, 15.0, 0.0], :smooth, 360)
-  var outline = List.filled(361, axle)
-  expect cut(lifts, Toy { ..bird, box_width: 60 }, edit outline) fails :no_fit(_)
-  expect cut(lifts, Toy { ..bird, box_width: 61 }, edit outline) == 15
-  expect distance(axle, outline[90]).is_near(30.00004, 0.000005)
+  expect radius_for(lifts, Toy { ..bird, box_width: 60 }) fails :no_fit(_)
+  made = cam_for(lifts, Toy { ..bird, box_width: 61 })
+  expect made.radius == 15 and distance(axle, made.outline[90]).is_near(30.00004, 0.000005)
 }
 
 test "a cam grows to follow the steps in rounded lifts" {
   (step, radius) = each((0.01, 22), (0.1, 38), (1.0, 118))
-  lifts = two_nods(360).map(lift => (lift / step).round() * step)
-  var outline = List.filled(361, axle)
-  expect cut(lifts, Toy { ..bird, box_width: 300 }, edit outline) == radius
+  lifts = nods(360, 2, 20.0).map(lift => (lift / step).round() * step)
+  expect radius_for(lifts, Toy { ..bird, box_width: 300 }) == radius
 }
 
 test "more samples make the cam larger if the motion has corners" {
   (samples, radius) = each((72, 9), (360, 33), (720, 52))
   peck = motion([0, 4, 8, 12, 12, 12, 8, 4, 0, 0, 0, 0].map(lift => F64(lift)), :straight, samples)
-  var outline = List.filled(samples + 1, axle)
-  expect cut(peck, bird, edit outline) == radius
+  expect radius_for(peck, roomy_bird) == radius
 }

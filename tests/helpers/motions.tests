@@ -1,7 +1,7 @@
 // Motions that the tests share.
 
 import math { tau }
-import ./sketch { Mark }
+import /sketch { Mark }
 
 // A smooth rise and fall of `height`, repeated `count` times in a turn.
 pub fn nods(samples: Size, count: Int, height: F64) -> List<F64> {
@@ -17,6 +17,8 @@ pub fn off_center_disc(samples: Size, disc: F64, offset: F64, roller: F64) -> Li
     ((disc + roller).powi(2) - (offset * turn.sin()).powi(2)).sqrt() - offset * turn.cos()
   })
 }
+
+pub const sudden_peck = [0.0, 0.0, 0.0, 10.0, 0.0, 0.0, 0.0, 0.0, 0.0, 0.0, 0.0, 0.0]
 
 // A mark for each (angle, lift), all with one leeway.
 pub fn ruled(poses: [(F64, F64)], leeway: F64) -> List<Mark> {
