@@ -1,6 +1,6 @@
 // Motions that the tests share.
 
-import math { tau }
+import math { pi, tau }
 import /sketch { Mark }
 
 // A smooth rise and fall of `height`, repeated `count` times in a turn.
@@ -9,6 +9,24 @@ pub fn nods(samples: Size, count: Int, height: F64) -> List<F64> {
 }
 
 pub fn raised(lifts: [F64], base: F64) -> List<F64> { lifts.map(lift => base + lift) }
+
+// How the bird gets from one pose to the next.
+pub type Pace = sudden | straight | smooth
+
+// The bird moves through `poses` in one turn.
+pub fn through_poses(poses: [F64], pace: Pace, samples: Size) -> List<F64> {
+  List.filled_by(samples, sample => {
+    pose = sample * poses.size / samples
+    elapsed = F64(sample * poses.size % samples) / F64(samples)
+    moved = match pace {
+      :sudden => 0.0
+      :straight => elapsed
+      :smooth => (1.0 - (pi * elapsed).cos()) / 2.0
+    }
+
+    poses[pose] + moved * (poses[(pose + 1) % poses.size] - poses[pose])
+  })
+}
 
 // The height of a roller's center on a round disc, whose middle starts `offset` below the axle.
 pub fn off_center_disc(samples: Size, disc: F64, offset: F64, roller: F64) -> List<F64> {
