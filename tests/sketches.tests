@@ -1,12 +1,16 @@
 // Cuts cams from sketches whose answers are known, and then from generated ones.
 
 import random
-import /cam { EasedMisfit, Misfit, Offense, SketchProblem, Toy }
+import /cam { EasedMisfit, Misfit, SketchProblem, Toy }
 import /sketch { Mark }
-import ./helpers/calls { draw, radius_for, sketch_misfit_of, sketch_mistake_in }
+import ./helpers/calls { draw, sketch_misfit_of, sketch_mistake_in }
+import ./helpers/generators { any_marks, any_marks_ending_off, any_marks_from_0, any_ordinary_toy }
 import ./helpers/motions {
   closed, marked, nods, raised, ruled, ruled_peck, step_between_degrees, tight_pose, traced,
   traced_nods,
+}
+import ./helpers/plain_sketch {
+  Outcome, best_of, compare_with_plain_version, compare_with_trials, try_each_easing,
 }
 import ./helpers/toys { bird }
 
@@ -314,176 +318,17 @@ test "as each bad argument is mended, the next one is named" {
   expect sketch_mistake_in(marks, toy, 0, 0) == :outline_too_short
 }
 
-// A plain version of the rules, which shares only `cut` with the library's.
-
-// Returns the height at `angle` of the straight lines that join some (angle, height) corners.
-fn joined(corners: [(F64, F64)], angle: F64) -> F64 {
-  (start, start_height) = corners.min_by(corner => (angle - corner.0).floor_mod(360.0)) else never
-
-  // If there are corners at both 0 and 360, a line starts at the first and ends at the last.
-  (end, end_height) =
-    corners.min_by(corner => ((corner.0 - angle).floor_mod(360.0), -corner.0)) else never
-  if start == end or start == angle { return start_height }
-
-  span = (end - start).floor_mod(360.0)
-  share = (angle - start).floor_mod(360.0) / if span == 0.0 { 360.0 } else { span }
-  (1.0 - share) * start_height + share * end_height
-}
-
-fn plainly_read(marks: [Mark]) -> List<Mark> {
-  lifts = marks.map(mark => (mark.angle, mark.lift))
-  leeways = marks.map(mark => (mark.angle, mark.leeway))
-  List.filled_by(360, degree => {
-    angle = F64(degree)
-    Mark { angle, lift: joined(lifts, angle), leeway: joined(leeways, angle) }
-  })
-}
-
-fn plainly_eased(readings: [Mark], reach: Int) -> List<F64> {
-  List.filled_by(360, degree => {
-    var total = 0.0, weights = 0.0
-    for away in -reach..=reach {
-      weight = F64(reach + 1 - away.abs())
-      total += weight * readings[(degree + away).floor_mod(360)].lift
-      weights += weight
-    }
-
-    total / weights
-  })
-}
-
-fn strays_from(mark: Mark, lift: F64) -> Bool { (lift - mark.lift).abs() - mark.leeway > 1e-9 }
-
-fn plainly_missed(marks: [Mark], lifts: [F64]) -> List<Int> {
-  corners = List.filled_by(360, degree => (F64(degree), lifts[degree]))
-  List
-    .filled_by(marks.size, at => at)
-    .filter(at => strays_from(marks[at], joined(corners, marks[at].angle)))
-}
-
-fn plainly_follows(lifts: [F64], marks: [Mark], readings: [Mark]) -> Bool {
-  strays = List.filled_by(360, i => strays_from(readings[i], lifts[i]))
-  not strays.has(true) and plainly_missed(marks, lifts).is_empty()
-}
-
-// What `cut` makes of one allowed easing.
-data Trial {
-  reach: Int,
-  has_last_mark: Bool,
-  lifts: List<F64>,
-  radius: Int,
-  offenses: List<Offense>,
-}
-
-// If there are marks at both 0 and 360 degrees, the motion is also read without the last. Either
-// has to follow all the marks.
-fn try_each_easing(marks: [Mark], toy: Toy) -> List<Trial> {
-  whole = plainly_read(marks)
-  var motions: List<(Bool, List<Mark>)> = [(true, whole)]
-  if [0.0, 360.0].all(end => marks.any(mark => mark.angle == end)) {
-    motions.push((false, plainly_read(marks.filter(mark => mark.angle < 360.0))))
-  }
-
-  var trials = List<Trial>()
-  for (has_last_mark, readings) in motions {
-    for reach in 0..=45 {
-      lifts = plainly_eased(readings, reach)
-      if not plainly_follows(lifts, marks, whole) { continue }
-
-      radius = radius_for(lifts, toy) catch :no_fit(Misfit { radius, offenses }) {
-        trials.push(Trial { reach, has_last_mark, lifts, radius, offenses })
-        continue
-      }
-
-      trials.push(Trial { reach, has_last_mark, lifts, radius, offenses: [] })
-    }
-  }
-
-  trials
-}
-
-fn best_of(trials: [Trial]) -> Trial? {
-  trials
-    .filter(trial => trial.offenses.is_empty())
-    .min_by(trial => (trial.radius, trial.reach, trial.has_last_mark))
-}
-
-fn widest_of(trials: [Trial]) -> Trial? {
-  trials.min_by(trial => (-trial.reach, trial.has_last_mark))
-}
-
-fn expect_same_misfit(widest: EasedMisfit, trial: Trial) {
-  expect (widest.reach, widest.misfit.radius) == (trial.reach, trial.radius)
-  expect widest.misfit.offenses.size == trial.offenses.size
-  for i, offense in widest.misfit.offenses {
-    expect offense.slope.is_near(trial.offenses[i].slope, 1e-7)
-    expect offense == Offense { ..trial.offenses[i], slope: offense.slope }
-  }
-}
-
-type Outcome = as_drawn | eased | out_of_reach | too_large
-
-fn compare_with_plain_version(marks: [Mark], toy: Toy) -> Outcome {
-  compare_with_trials(marks, toy, try_each_easing(marks, toy))
-}
-
-fn compare_with_trials(marks: [Mark], toy: Toy, trials: [Trial]) -> Outcome {
-  drawing = draw(marks, toy) catch SketchProblem(problem) {
-    expect best_of(trials) is none
-    if problem is :no_fit(widest) {
-      expect_same_misfit(widest, widest_of(trials) else panic("no reach is allowed"))
-      return :too_large
-    }
-
-    missed = plainly_missed(marks, plainly_eased(plainly_read(marks), 0))
-    expect trials.is_empty() and not missed.is_empty()
-    expect problem is :no_reach(listed) and listed == missed
-    return :out_of_reach
-  }
-
-  best = best_of(trials) else panic("no size fits")
-  expect drawing.choice() == (best.radius, best.reach)
-  for degree, lift in best.lifts { expect (drawing.lifts[degree] - lift).abs() <= 1e-9 }
-  expect plainly_follows(drawing.lifts, marks, plainly_read(marks))
-  if best.reach == 0 { :as_drawn } else { :eased }
-}
-
-// Up to eight marks, each with its own leeway. About half of them are on whole degrees.
-fn any_marks(edit rng: random.Rng) -> List<Mark> {
-  var angles = List.filled_by(1 + rng.below(8), _ => {
-    if rng.below(2) == 0 { F64(rng.below(360)) } else { 360.0 * rng.float() }
-  })
-
-  angles.sort_by(angle => angle)
-  angles.dedup()
-  (lowest, rise) = (200.0 * rng.float() - 100.0, 25.0 * rng.float())
-  most_leeway = F64(10).pow(3.0 * rng.float() - 2.0)
-  angles.map(angle => Mark {
-    angle,
-    lift: lowest + rise * rng.float(),
-    leeway: 0.001 + most_leeway * rng.float(),
-  })
-}
-
-fn any_toy(edit rng: random.Rng) -> Toy {
-  Toy {
-    roller_radius: 1.0 + 14.0 * rng.float(),
-    slope_limit: 20.0 + 50.0 * rng.float(),
-    tolerance: 0.05 + 0.5 * rng.float(),
-    min_radius: 1 + rng.below(20),
-    box_width: 20 + rng.below(160),
-  }
-}
-
 test "a plain version gives the same answer" (seed: u64) {
   var rng = random.new(seed)
-  _ = compare_with_plain_version(any_marks(edit rng), any_toy(edit rng))
+  _ = compare_with_plain_version(any_marks(edit rng), any_ordinary_toy(edit rng))
 }
 
 test "so it does for each kind of answer" {
   var rng = random.new(1)
-  outcomes =
-    List.filled_by(80, _ => compare_with_plain_version(any_marks(edit rng), any_toy(edit rng)))
+  outcomes = List.filled_by(
+    80,
+    _ => compare_with_plain_version(any_marks(edit rng), any_ordinary_toy(edit rng)),
+  )
   for kind in Outcome.all { expect outcomes.count(outcome => outcome == kind) >= 5 }
 }
 
@@ -492,17 +337,11 @@ test "so it does if the last mark is moved to 360 degrees, and there's none at 0
   var marks = any_marks(edit rng).filter(mark => mark.angle > 0.0)
   edit last = marks.last() else return
   last.angle = 360.0
-  _ = compare_with_plain_version(marks, any_toy(edit rng))
+  _ = compare_with_plain_version(marks, any_ordinary_toy(edit rng))
 }
 
 test "so it does for a tracing with a mark at each degree" {
   expect compare_with_plain_version(traced_nods(pixel: 1.0, leeway: 0.45), bird) == :eased
-}
-
-fn any_marks_from_0(edit rng: random.Rng) -> List<Mark> {
-  var marks = any_marks(edit rng)
-  marks[0].angle = 0.0
-  marks
 }
 
 test "so it does if the marks at 0 and 360 degrees differ" {
@@ -513,7 +352,7 @@ test "so it does if the marks at 0 and 360 degrees differ" {
     edit last = marks[marks.size - 1]
     last.lift += last.leeway * (2.0 * rng.float() - 1.0)
     last.leeway = 0.001 + 2.0 * last.leeway * rng.float()
-    toy = any_toy(edit rng)
+    toy = any_ordinary_toy(edit rng)
     trials = try_each_easing(marks, toy)
     outcomes.push(compare_with_trials(marks, toy, trials))
     if best_of(trials) is some(best) {
@@ -523,19 +362,6 @@ test "so it does if the marks at 0 and 360 degrees differ" {
 
   expect kept >= 10 and left_out >= 10
   for kind in Outcome.all { expect outcomes.count(outcome => outcome == kind) >= 5 }
-}
-
-// The last line is steep, so the step between the two ends changes the cam.
-fn any_marks_ending_off(edit rng: random.Rng, leeway: F64) -> List<Mark> {
-  poses = [
-    (0.0, 0.0),
-    (F64(60 + 10 * rng.below(10)), F64(rng.below(11))),
-    (F64(160 + 10 * rng.below(15)), F64(rng.below(11))),
-    (F64(310 + 10 * rng.below(5)), F64(5 + rng.below(6))),
-    (360.0, [-2.0, -1.5, -1.0, 1.0, 1.5, 2.0][rng.below(6)]),
-  ]
-
-  ruled(poses, leeway)
 }
 
 fn radius_if_any(marks: [Mark], toy: Toy = bird) -> Int? {
@@ -596,7 +422,7 @@ test "marks that can't be met are listed in a box of any size" {
 
 test "a closed sketch gets the very same answer without its last mark" (seed: u64) {
   var rng = random.new(seed)
-  (marks, toy) = (any_marks_from_0(edit rng), any_toy(edit rng))
+  (marks, toy) = (any_marks_from_0(edit rng), any_ordinary_toy(edit rng))
   drawing = draw(marks, toy) catch SketchProblem(problem) {
     expect draw(closed(marks), toy) fails SketchProblem(same) and same == problem
     return
