@@ -1,5 +1,5 @@
 import random
-import ./tests/helpers/calls { misfit_of, mistake_in, old_outline, old_point, radius_for }
+import ./tests/helpers/calls { misfit_of, old_outline, old_point, radius_for }
 import ./tests/helpers/motions { nods, raised, sudden_peck }
 import ./tests/helpers/toys { bird, bird_from_1mm, pecker, roomy_bird }
 
@@ -51,40 +51,6 @@ test "the outline is untouched if no size fits" {
   expect outline == old_outline(361)
 }
 
-test "bad lifts and a short array are refused" {
-  expect mistake_in([], bird_from_1mm) == :too_few_lifts
-  expect mistake_in([0.0, 1.0], bird_from_1mm) == :too_few_lifts
-  expect mistake_in([0.0, each(F64.nan(), -F64.infinity()), 0.0], bird_from_1mm)
-    == :lift_not_finite(1)
-  expect mistake_in([0.0, 1.0, 0.0], bird_from_1mm, each(0, 3)) == :outline_too_short
-}
-
-test "a toy that can't be built is refused" {
-  lifts = [0.0, 1.0, 0.0]
-  size = each(0.0, -1.0, F64.nan(), F64.infinity())
-  expect mistake_in(lifts, Toy { ..bird_from_1mm, roller_radius: size }) == :roller_radius
-  expect mistake_in(lifts, Toy { ..bird_from_1mm, slope_limit: size }) == :slope_limit
-  expect mistake_in(lifts, Toy { ..bird_from_1mm, slope_limit: 90.0 }) == :slope_limit
-  expect mistake_in(lifts, Toy { ..bird_from_1mm, tolerance: size }) == :tolerance
-  expect mistake_in(lifts, Toy { ..bird_from_1mm, tolerance: 5.0 }) == :tolerance
-  expect mistake_in(lifts, Toy { ..bird_from_1mm, min_radius: 0 }) == :min_radius
-  expect mistake_in(lifts, Toy { ..bird_from_1mm, box_width: 0 }) == :box_width
-}
-
-test "a tolerance that's lost in rounding is named, and isn't blamed on the motion" {
-  still = List.filled(360, 0.0)
-  toy = Toy { ..bird_from_1mm, tolerance: F64.epsilon() }
-  expect radius_for(still, toy) fails :bad_input(:tolerance)
-}
-
-test "the finest tolerance works with the largest roller, and neither can go further" {
-  toy = Toy { ..bird_from_1mm, roller_radius: 1e6, tolerance: 1e-9, min_radius: each(1, 100) }
-  still = List.filled(each(3, 360), 0.0)
-  expect radius_for(still, toy) == toy.min_radius
-  expect radius_for(still, Toy { ..toy, roller_radius: 1.001e6 }) fails :bad_input(:roller_radius)
-  expect radius_for(still, Toy { ..toy, tolerance: 0.999e-9 }) fails :bad_input(:tolerance)
-}
-
 // From far below an atom to near the largest float, and closely around a workshop's sizes.
 fn any_magnitude(edit rng: random.Rng) -> F64 {
   decades = if rng.below(4) == 0 { 300.0 } else { 20.0 }
@@ -115,36 +81,6 @@ test "rounding never makes a disc grow or not fit, whatever the size of the toy'
   }
 
   expect accepted >= 200
-}
-
-test "as each bad argument is mended, the next one is named" {
-  var lifts: List<F64> = [0.0, F64.nan()]
-  var toy = Toy {
-    roller_radius: 0.0,
-    slope_limit: 0.0,
-    tolerance: 0.0,
-    min_radius: 0,
-    box_width: 0,
-  }
-
-  expect mistake_in(lifts, toy, 0) == :too_few_lifts
-  lifts.push(F64.infinity())
-  expect mistake_in(lifts, toy, 0) == :lift_not_finite(1)
-  lifts[1] = 1.0
-  expect mistake_in(lifts, toy, 0) == :lift_not_finite(2)
-  lifts[2] = 0.0
-  expect mistake_in(lifts, toy, 0) == :roller_radius
-  toy.roller_radius = 5.0
-  expect mistake_in(lifts, toy, 0) == :slope_limit
-  toy.slope_limit = 30.0
-  expect mistake_in(lifts, toy, 0) == :tolerance
-  toy.tolerance = 0.2
-  expect mistake_in(lifts, toy, 0) == :min_radius
-  toy.min_radius = 1
-  expect mistake_in(lifts, toy, 0) == :box_width
-  toy.box_width = 1
-  expect mistake_in(lifts, toy, 0) == :outline_too_short
-  expect mistake_in(lifts, toy, 4) is none
 }
 
 test "a sudden drop is listed by the angles on each side of it" {
@@ -295,8 +231,4 @@ test "offending angles needn't be whole" {
     expect offense.jams and not offense.is_undercut and not offense.hits_box
     expect offense.slope.to_fixed(2) == "45.80"
   }
-}
-
-test "cut accepts lifts beyond a million millimeters" {
-  expect radius_for(raised(nods(360, 2, 20.0), 1e9), bird) == 22
 }

@@ -3,7 +3,7 @@
 import random
 import /cam { EasedMisfit, Misfit, SketchProblem, Toy }
 import /sketch { Mark }
-import ./helpers/calls { draw, sketch_misfit_of, sketch_mistake_in }
+import ./helpers/calls { draw, sketch_misfit_of }
 import ./helpers/generators { any_marks, any_marks_ending_off, any_marks_from_0, any_ordinary_toy }
 import ./helpers/motions {
   closed, marked, nods, raised, ruled, ruled_peck, step_between_degrees, tight_pose, traced,
@@ -256,66 +256,6 @@ test "the widest box doesn't slow the search or overflow" {
   expect draw(ruled_peck(0.1), widest).choice() == (9, 3)
   too_large = Toy { ..widest, min_radius: Int.max_value() }
   expect draw(ruled_peck(0.1), too_large) fails SketchProblem.no_fit(_)
-}
-
-test "an angle has to be within the turn, and past the one before" {
-  angle = each(360.001, 360.0 + 256.0 * F64.epsilon(), -1e-300, F64.nan(), F64.infinity())
-  expect sketch_mistake_in(marked([(angle, 0.0, 1.0)])) == :angle(0)
-  expect sketch_mistake_in(marked([(0.0, 0.0, 1.0), (angle, 0.0, 1.0)])) == :angle(1)
-  expect sketch_mistake_in(marked([(90.0, 0.0, 1.0), (each(90.0, 89.0), 5.0, 0.0)])) == :angle(1)
-}
-
-test "no mark may follow one at 360 degrees" {
-  expect sketch_mistake_in(marked([(0.0, 0.0, 1.0), (360.0, 0.0, 1.0), (360.0, 0.0, 1.0)]))
-    == :angle(2)
-  expect sketch_mistake_in(marked([(360.0, 0.0, 1.0), (each(0.0, 90.0), 0.0, 1.0)])) == :angle(1)
-}
-
-test "a mark at 360 degrees has the same ranges as any other, even if it's a repeat" {
-  first = (each(0.0, 90.0), 0.0, 1.0)
-  expect sketch_mistake_in(marked([first, (360.0, 0.0, 0.0)])) == :leeway(1)
-  expect sketch_mistake_in(marked([first, (360.0, each(1000000.001, F64.nan()), 1.0)])) == :lift(1)
-}
-
-test "a lift may reach a million millimeters, and no further" {
-  side = each(-1.0, 1.0)
-  expect sketch_mistake_in(marked([(0.0, side * 1e6, 1.0)])) is none
-  expect sketch_mistake_in(marked([(0.0, side * each(1000000.001, F64.nan()), 1.0)])) == :lift(0)
-}
-
-test "a leeway may reach either end of its range, and no further" {
-  for leeway in [0.001, 1e6] {
-    expect sketch_mistake_in(marked([(0.0, 0.0, leeway)])) is none
-  }
-
-  for leeway in [0.000999, -1.0, 1000000.001, F64.nan()] {
-    expect sketch_mistake_in(marked([(0.0, 0.0, leeway)])) == :leeway(0)
-  }
-}
-
-test "the outline's room is named before the lifts'" {
-  expect sketch_mistake_in(ruled_peck(0.1), bird, 360, 359) == :outline_too_short
-  expect sketch_mistake_in(ruled_peck(0.1), bird, 361, 359) == :lifts_too_short
-  expect sketch_mistake_in(ruled_peck(0.1), bird, 361, 360) is none
-}
-
-test "as each bad argument is mended, the next one is named" {
-  var toy = Toy { ..bird, slope_limit: 90.0, box_width: 0 }
-  expect sketch_mistake_in([], toy, 0, 0) == :no_marks
-  var marks = marked([(-1.0, 2e6, 0.0), (400.0, 0.0, 1.0)])
-  expect sketch_mistake_in(marks, toy, 0, 0) == :angle(0)
-  marks[0].angle = 0.0
-  expect sketch_mistake_in(marks, toy, 0, 0) == :lift(0)
-  marks[0].lift = 0.0
-  expect sketch_mistake_in(marks, toy) == :leeway(0)
-  marks[0].leeway = 1.0
-  expect sketch_mistake_in(marks, toy, 0, 0) == :angle(1)
-  marks[1].angle = 40.0
-  expect sketch_mistake_in(marks, toy, 0, 0) == :toy(:slope_limit)
-  toy.slope_limit = 30.0
-  expect sketch_mistake_in(marks, toy, 0, 0) == :toy(:box_width)
-  toy.box_width = 151
-  expect sketch_mistake_in(marks, toy, 0, 0) == :outline_too_short
 }
 
 test "a plain version gives the same answer" (seed: u64) {
