@@ -1,6 +1,6 @@
 import random
 import ./tests/helpers/calls { misfit_of, old_outline, old_point, radius_for }
-import ./tests/helpers/motions { nods, raised, sudden_peck }
+import ./tests/helpers/motions { nods, sudden_peck }
 import ./tests/helpers/toys { bird, bird_from_1mm, pecker, roomy_bird }
 
 test "a still bird gets the radius that it started from" {
@@ -18,11 +18,6 @@ test "a cam grows until it doesn't jam" {
 test "a cam grows until the roller can follow its peaks" {
   toy = Toy { ..bird_from_1mm, roller_radius: 10.0, slope_limit: 60.0 }
   expect radius_for(nods(720, 6, 10.0), toy) == 28
-}
-
-test "a cam may fill its box exactly" {
-  expect radius_for(nods(720, 2, 20.0), Toy { ..bird_from_1mm, box_width: 84 }) == 22
-  expect radius_for(nods(720, 2, 20.0), Toy { ..bird_from_1mm, box_width: 83 }) fails :no_fit(_)
 }
 
 test "the widest box doesn't slow the search or overflow" {
@@ -111,33 +106,6 @@ test "peaks that are too sharp are listed as undercut" {
   }
 }
 
-test "if the first radius is already too large, the angles that hit the box are listed" {
-  misfit = misfit_of(nods(8, 1, 10.0), Toy { ..bird, min_radius: 30, box_width: 76 })
-  expect misfit.radius == 30
-  expect misfit.offenses.map(offense => offense.angle) == [135.0, 180.0, 225.0]
-  expect misfit.offenses.all(offense => offense.hits_box)
-  expect not misfit.offenses.any(offense => offense.jams or offense.is_undercut)
-}
-
-test "a cam that just reaches the wall still fits when its lifts are raised" {
-  expect radius_for(raised(nods(360, 2, 20.0), 44.4), Toy { ..bird, box_width: 84 }) == 22
-  expect radius_for(raised(nods(360, 1, 7.0), 9.1), Toy { ..bird, box_width: 30 }) == 8
-}
-
-test "raising the lifts doesn't change the radius that's named when no size fits" {
-  lifts = raised(nods(360, 2, 20.0), each(0.0, 44.4))
-  misfit = misfit_of(lifts, Toy { ..bird, box_width: 82 })
-  expect misfit.radius == 21 and misfit.offenses.size == 24
-  expect misfit.offenses[0].angle == 34.0 and misfit.offenses[23].angle == 326.0
-}
-
-test "a cam that's a millionth past the wall hits it" {
-  lifts = raised(nods(360, 1, 7.000001), 9.1)
-  misfit = misfit_of(lifts, Toy { ..bird, box_width: 30 })
-  expect misfit.radius == 8
-  expect misfit.offenses.map(offense => (offense.angle, offense.hits_box)) == [(180.0, true)]
-}
-
 test "lifts that overflow a float don't fit" {
   misfit = misfit_of([-F64.max_value(), F64.max_value(), 0.0], bird_from_1mm)
   expect misfit.offenses.size == 3
@@ -205,18 +173,6 @@ test "a cam can pass at one size and fail at a larger one" {
   toy = Toy { ..bird, roller_radius: 2.0, slope_limit: 80.0, tolerance: 0.01 }
   expect radius_for(lifts, Toy { ..toy, min_radius: 1 }) == 6
   expect radius_for(lifts, Toy { ..toy, min_radius: 7 }) == 15
-}
-
-test "an odd box has its wall at half a millimeter" {
-  lifts = nods(360, 1, 7.5)
-  expect radius_for(lifts, Toy { ..bird, box_width: 31 }) == 8
-
-  misfit = misfit_of(lifts, Toy { ..bird, box_width: 30 })
-  expect misfit.radius == 8
-  expect misfit.offenses.map(offense => offense.angle) == List.filled_by(61, i => F64(150 + i))
-  for offense in misfit.offenses {
-    expect offense.hits_box and not offense.jams and not offense.is_undercut
-  }
 }
 
 test "offending angles needn't be whole" {

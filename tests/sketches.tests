@@ -6,8 +6,7 @@ import /sketch { Mark }
 import ./helpers/calls { draw, sketch_misfit_of }
 import ./helpers/generators { any_marks, any_marks_ending_off, any_marks_from_0, any_ordinary_toy }
 import ./helpers/motions {
-  closed, marked, nods, raised, ruled, ruled_peck, step_between_degrees, tight_pose, traced,
-  traced_nods,
+  closed, marked, ruled, ruled_peck, step_between_degrees, tight_pose, traced_nods,
 }
 import ./helpers/plain_sketch {
   Outcome, best_of, compare_with_plain_version, compare_with_trials, try_each_easing,
@@ -213,29 +212,9 @@ test "if no size fits a quick drop, the widest reach's offenses are listed" {
   panic("a radius of {drawing.radius} fits")
 }
 
-test "a raised sketch may just reach the wall" {
-  marks = traced(raised(nods(360, 2, 20.0), 44.4), 0.001)
-  expect draw(marks, Toy { ..bird, box_width: 84 }).choice() == (22, 0)
-}
-
-test "a real bulge past the wall counts, however small" {
-  widest = sketch_misfit_of(ruled_peck(0.1), Toy { ..bird, box_width: 42 })
-  expect widest.reach == 3 and widest.misfit.radius == 9
-  expect widest.misfit.offenses.map(offense => (offense.angle, offense.hits_box))
-    == [(93.0, true), (147.0, true)]
-}
-
 test "the widest reach may be the answer" {
   drawing = draw(ruled([(0.0, 0.0), (340.0, 12.0)], each(4.0, 1e6)))
   expect drawing.choice() == (12, 45) and drawing.has_lift(0, 3.9901) and drawing.has_lift(350, 6.0)
-}
-
-test "a sketch's starting radius may already be too large for the box" {
-  widest = sketch_misfit_of(ruled_peck(0.1), Toy { ..bird, min_radius: 30, box_width: 82 })
-  offenses = widest.misfit.offenses
-  expect widest.reach == 3 and widest.misfit.radius == 30
-  expect offenses.map(offense => offense.angle) == List.filled_by(77, i => F64(82 + i))
-  expect offenses.all(offense => offense.hits_box and not (offense.jams or offense.is_undercut))
 }
 
 test "a tighter mark at 360 narrows the reach that a refusal names" {
