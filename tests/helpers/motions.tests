@@ -65,6 +65,11 @@ pub fn traced_nods(pixel: F64, leeway: F64) -> List<Mark> {
 // Repeats the first mark at 360 degrees.
 pub fn closed(marks: [Mark]) -> List<Mark> { marks + [Mark { ..marks[0], angle: 360.0 }] }
 
+// It ends with a steep drop, to below where it began.
+pub fn drop_past_the_start() -> List<Mark> {
+  ruled([(0.0, 0.0), (60.0, 6.0), (340.0, 10.0), (360.0, -1.5)], 2.0)
+}
+
 pub fn tight_pose() -> List<Mark> {
   marked([(150.0, 0.0, 2.0), (170.0, 4.0, 0.1), (210.0, 10.0, 3.0), (270.0, 6.0, 1.0)])
 }
