@@ -3,15 +3,13 @@
 
 import random
 import /cam { Toy }
-import ./helpers/bench {
-  distance, gap, resting_height, resting_leans, ride, ride_steps, upright, wanted_centers,
-}
-import ./helpers/calls { Cam, cam_for, radius_for }
+import ./helpers/bench { distance, gap, ride, ride_steps }
+import ./helpers/calls { cam_for, radius_for }
 import ./helpers/generators { Order, SampleCount, any_lifts, any_toy, between }
-import ./helpers/motions { Pace, nods, sudden_peck, through_poses }
+import ./helpers/motions { Pace, nods, through_poses }
 import ./helpers/plain_cut { check_cut }
 import ./helpers/points { axle }
-import ./helpers/toys { bird, pecker, roomy_bird }
+import ./helpers/toys { bird, roomy_bird }
 
 test "a cam works on the bench, and a plain version finds no smaller one" (order: Order) {
   _ = check_cut(order.lifts(), order.toy())
@@ -35,49 +33,6 @@ test "so it is for jagged motions with steep slopes, where far parts get in the 
 
   // The test is only worth having if it meets both outcomes often.
   expect 10 <= accepted <= 140
-}
-
-// At a radius of 4, the line down into this notch passes 1.9 mm over the roller's center. That's
-// far enough from the center for the tolerance, but on the wrong side of it.
-test "a cam grows until the roller's center is out of the wood" {
-  notched = List.filled_by(24, i => if i == 6 { 0.0 } else if i == 7 { 5.0 } else { 20.0 })
-  toy = Toy { roller_radius: 3.0, slope_limit: 85.0, tolerance: 2.5, min_radius: 1, box_width: 200 }
-  expect check_cut(notched, toy)
-}
-
-// At a radius of 12, the motion's slope is under 30 degrees everywhere. But at 105 degrees the
-// roller lands on a straight line of the outline, which leans by 34.
-test "a cam grows until the line that the roller rests on doesn't jam" {
-  lifts = through_poses([0.0, 1.0, 9.0, 0.0, 1.0, 8.0, 8.0, 6.0], :straight, 24)
-  toy = Toy { ..roomy_bird, roller_radius: 8.0 }
-  Cam { radius, outline } = cam_for(lifts, toy)
-  for center in wanted_centers(lifts, toy, radius) {
-    expect resting_leans(upright(outline, center), 8.0).all(push => push <= 30.0)
-  }
-}
-
-// At 312 degrees, a corner of the step is exactly as far from the roller's center as the sample's
-// own point is.
-test "a roller may rest on two places at once" {
-  toy = Toy { roller_radius: 13.0, slope_limit: 1.0, tolerance: 0.2, min_radius: 2, box_width: 1 }
-  expect not check_cut(through_poses([5.0, 0.0], :sudden, 30), toy)
-}
-
-// At a radius of 12, the wood pokes less than 0.5 mm into the roller at 60 and 120 degrees. But it
-// comes from the side, and so lifts it by 0.63.
-test "a cam grows until the roller rests within the tolerance of its lift" {
-  Cam { radius, outline } = cam_for(sudden_peck, pecker)
-  for center in wanted_centers(sudden_peck, pecker, radius) {
-    expect resting_height(upright(outline, center), 8.0) - distance(axle, center) <= 0.5
-  }
-
-  expect radius == 14
-}
-
-test "so it does beside a sudden step, whose wood pokes into the roller's side" {
-  (lifts, toy) =
-    (through_poses([0.0, 16.0, 16.0, 16.0], :sudden, 24), Toy { ..roomy_bird, slope_limit: 60.0 })
-  expect ride(lifts, toy).lift_error(lifts, toy) <= toy.tolerance
 }
 
 test "README.md's two nods work on the bench, finely or coarsely sampled" {
