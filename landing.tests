@@ -14,7 +14,7 @@ test "a line stops a roller that touches it between its ends" {
   expect land_on_line(at(-5.0, 4.0), at(-1.0, 7.0), 5.0) is none
 }
 
-test "so does a line that runs backward, but an upright one leaves that to its corners" {
+test "a line that runs backward stops a roller, but an upright one leaves that to its corners" {
   expect land_on_line(at(7.0, 13.0), at(-1.0, 7.0), 5.0)?.height == 14.0
   expect land_on_line(at(2.0, 7.0), at(2.0, 13.0), 5.0) is none
 }

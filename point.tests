@@ -8,7 +8,7 @@ test "the nearest place on a line is an end, or straight across" {
   expect at(1.0, 3.0).distance_squared_to(start, start) == 4.0
 }
 
-test "so it is on a line as short as those of a finely sampled cam" {
+test "the nearest place is found on a line as short as those of a finely sampled cam" {
   (start, end) = (at(0.0, 0.0), at(0.01, 0.0))
   for thousandths in -5..=15 {
     x = F64(thousandths) / 1000.0
