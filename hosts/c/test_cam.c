@@ -1,22 +1,15 @@
-// Tests the built library through its header, as the drawing program sees it.
+// Tests cam_cut through the header, as the drawing program sees it.
 #include <math.h>
-#include <stdio.h>
-#include <stdlib.h>
 #include <string.h>
 #include "cam.h"
+#include "testing.h"
 
-#define EXPECT(condition) \
-  do { if (!(condition)) { fprintf(stderr, "line %d: %s\n", __LINE__, #condition); exit(1); } } while (0)
+enum { MAX_SAMPLES = 7200, ROOM = MAX_SAMPLES + 2 };
 
-enum { MAX_SAMPLES = 7200, OLD_BYTE = 0xA5 };
-
-static const cam_Toy bird = {
-  .roller_radius = 5, .slope_limit = 30, .tolerance = 0.2, .min_radius = 8, .box_width = 84,
-};
 static double lifts[MAX_SAMPLES];
-static cam_Point outline[MAX_SAMPLES + 2];
+static cam_Point outline[ROOM];
 
-// Two nods of 20 mm, which need a radius of 22 mm, and so fill the box.
+// Two nods of 20 mm, which need a radius of 22 mm, and so fill a box of 84.
 static void set_two_nods(size_t samples) {
   for (size_t i = 0; i < samples; i++) lifts[i] = 10 * (1 - cos(4 * M_PI * i / samples));
 }
@@ -26,17 +19,11 @@ static cam_IntOrProblem cut(size_t samples, cam_Toy toy, size_t outline_size) {
   return cam_cut((cam_F64Slice){lifts, samples}, &toy, (cam_MutablePointSlice){outline, outline_size});
 }
 
-static bool is_untouched_from(size_t point) {
-  const unsigned char *bytes = (const unsigned char *)outline;
-  for (size_t i = point * sizeof *outline; i < sizeof outline; i++) {
-    if (bytes[i] != OLD_BYTE) return false;
-  }
-  return true;
-}
+static bool is_untouched_from(size_t point) { return is_untouched(outline + point, outline + ROOM); }
 
 static void test_accepted(size_t samples) {
   set_two_nods(samples);
-  cam_IntOrProblem result = cut(samples, bird, MAX_SAMPLES + 2);
+  cam_IntOrProblem result = cut(samples, bird_in_box(84), ROOM);
   EXPECT(result.kind == cam_IntOrProblem_ok && result.ok == 22);
   EXPECT(hypot(outline[0].x, outline[0].y - 22) < 1e-6);
   EXPECT(hypot(outline[samples / 4].x - 42, outline[samples / 4].y) < 1e-6);
@@ -47,15 +34,13 @@ static void test_accepted(size_t samples) {
 static void test_raised(void) {
   set_two_nods(360);
   for (size_t i = 0; i < 360; i++) lifts[i] += 44.4;
-  cam_IntOrProblem result = cut(360, bird, 361);
+  cam_IntOrProblem result = cut(360, bird_in_box(84), 361);
   EXPECT(result.kind == cam_IntOrProblem_ok && result.ok == 22);
 }
 
 static void test_no_fit(void) {
   set_two_nods(360);
-  cam_Toy toy = bird;
-  toy.box_width = 83;
-  cam_IntOrProblem result = cut(360, toy, 361);
+  cam_IntOrProblem result = cut(360, bird_in_box(83), 361);
   EXPECT(result.kind == cam_IntOrProblem_failed && result.failed.kind == cam_Problem_no_fit);
   EXPECT(is_untouched_from(0));
 
@@ -72,9 +57,7 @@ static void test_no_fit(void) {
 // A snail cam, whose drop has all three reasons between its two sides.
 static void test_reasons(void) {
   for (size_t i = 0; i < 36; i++) lifts[i] = (i + 27) % 36 / 3.5;
-  cam_Toy toy = bird;
-  toy.box_width = 80;
-  cam_IntOrProblem result = cut(36, toy, 37);
+  cam_IntOrProblem result = cut(36, bird_in_box(80), 37);
   EXPECT(result.kind == cam_IntOrProblem_failed && result.failed.kind == cam_Problem_no_fit);
 
   cam_Misfit misfit = result.failed.no_fit;

@@ -1,19 +1,12 @@
 // Tests cam_cut_sketch through the header, as the drawing program sees it.
 #include <math.h>
-#include <stdio.h>
-#include <stdlib.h>
 #include <string.h>
 #include <time.h>
 #include "cam.h"
+#include "testing.h"
 
-#define EXPECT(condition) \
-  do { if (!(condition)) { fprintf(stderr, "line %d: %s\n", __LINE__, #condition); exit(1); } } while (0)
+enum { ROOM = 400, MANY_MARKS = 1000000 };
 
-enum { ROOM = 400, MANY_MARKS = 1000000, OLD_BYTE = 0xA5 };
-
-static const cam_Toy bird = {
-  .roller_radius = 5, .slope_limit = 30, .tolerance = 0.2, .min_radius = 8, .box_width = 151,
-};
 static const cam_Mark peck[] = {{0, 0, 0.1}, {90, 12, 0.1}, {150, 12, 0.1}, {240, 0, 0.1}};
 static cam_Point outline[ROOM];
 static double lifts[ROOM];
@@ -27,15 +20,8 @@ static Result cut(const cam_Mark *marks, size_t count, cam_Toy toy, size_t outli
                         (cam_MutableF64Slice){lifts, lifts_size});
 }
 
-static bool is_old(const void *start, const void *end) {
-  for (const unsigned char *byte = start; byte != end; byte++) {
-    if (*byte != OLD_BYTE) return false;
-  }
-  return true;
-}
-
 static bool are_untouched_from(size_t point, size_t lift) {
-  return is_old(outline + point, outline + ROOM) && is_old(lifts + lift, lifts + ROOM);
+  return is_untouched(outline + point, outline + ROOM) && is_untouched(lifts + lift, lifts + ROOM);
 }
 
 static bool is_accepted(Result result, int64_t radius, int64_t reach) {
@@ -84,9 +70,7 @@ static void test_ends_that_differ(void) {
 
 static void test_no_fit(void) {
   cam_Mark drop[] = {{0, 0, 1}, {340, 12, 1}};
-  cam_Toy toy = bird;
-  toy.box_width = 121;
-  Result result = cut(drop, 2, toy, 361, 360);
+  Result result = cut(drop, 2, bird_in_box(121), 361, 360);
   EXPECT(is_refused(result, cam_SketchProblem_no_fit));
 
   cam_EasedMisfit widest = result.failed.no_fit;
