@@ -11,7 +11,7 @@ import ./sketch {
   keeps_repeat, max_reach, meets_repeat, more_leeway_allows,
 }
 
-part cut_sketch, proofs/easings, proofs/relaxing
+part cut_sketch, proofs/easings, proofs/growing, proofs/relaxing
 
 // With a finer tolerance or a larger roller, a float's rounding would be taken for an undercut.
 export const min_tolerance = 1e-9
@@ -350,15 +350,6 @@ fn can_grow(lifts: [F64], toy: Toy, radius: Int) -> Bool {
   }
 
   true
-}
-
-proof fn no_larger_cam_works(lifts: [F64], toy: Toy, sample: Int, radius: Int, larger: Int) {
-  require lifts.size >= min_samples, 0 <= sample < lifts.size
-  require not Profile.new(lifts, radius, toy.roller_radius).has_headroom(sample, toy.box_width)
-
-  claim larger < radius or not (has_room(lifts, toy, larger) or works(lifts, toy, larger))
-
-  headroom_only_shrinks(lifts, toy.roller_radius, sample, toy.box_width, radius, larger)
 }
 
 // This and `choose_radius` are inlined, which saves `cut` 3% of its work on a dozen samples.

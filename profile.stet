@@ -7,6 +7,8 @@ import math { tau }
 import ./landing { Landing, land_on_corner, land_on_line }
 import ./point { Point }
 
+part proofs/headroom
+
 // It takes three samples to go around the axle.
 pub const min_samples = 3
 
@@ -61,6 +63,36 @@ pub fn Profile.runs_onward(self, sample: Size) -> Bool {
 }
 
 // The functions below see the cam as it stands when their sample is under the roller.
+
+// Lowers the roller onto the outline. It's meant to stop on the sample's own point, but the
+// straight lines cut across hollows, so other wood may stop it first.
+pub fn Profile.landing(self, outline: [Point], sample: Size) -> Landing {
+  require sample < @lifts.size < outline.size
+
+  claim every tolerance: F64 {
+    @keeps_lift(result, sample, tolerance) == @lets_roller_down(outline, sample, tolerance)
+  }
+
+  top = Point { x: 0.0, y: 1.0 }.turned_clockwise(F64(sample) * @step())
+  var highest = Landing { height: @center_height(sample), tangent: @heading(sample) }
+  var start = outline[0].with_top(top)
+  for next in 1..outline.size {
+    invariant identical(start, outline[next - 1].with_top(top))
+    invariant every tolerance: F64 {
+      @keeps_lift(highest, sample, tolerance)
+        == @lets_roller_down(outline[..next], sample, tolerance)
+    }
+
+    end = outline[next].with_top(top)
+
+    // Landing on the sample's own point again would only add rounding.
+    if next - 1 != sample { highest.rise_to(land_on_corner(start, @roller_radius)) }
+    highest.rise_to(land_on_line(start, end, @roller_radius))
+    start = end
+  }
+
+  highest
+}
 
 // Returns the slope in degrees, which is how far the cam's push leans from the way that the roller
 // slides. Engineers call it the pressure angle. It's the steeper of the path's and that of the wood
@@ -140,77 +172,6 @@ fn is_in_box(distance: F64, box_width: Int) -> Bool {
   distance - F64(box_width) / 2.0 <= wall_margin
 }
 
-pub proof fn headroom_only_shrinks(
-  lifts: [F64],
-  roller_radius: F64,
-  sample: Size,
-  box_width: Int,
-  radius: Int,
-  larger: Int,
-) {
-  require lifts.size >= min_samples, sample < lifts.size
-
-  claim if radius <= larger
-      and Profile.new(lifts, larger, roller_radius).has_headroom(sample, box_width) {
-    Profile.new(lifts, radius, roller_radius).has_headroom(sample, box_width)
-  }
-
-  lowest = lifts.min() else return
-  if Int.min_value() <= radius <= larger <= Int.max_value() {
-    conversion_keeps_order(radius, larger)
-    sum_keeps_order(F64(radius), F64(larger), lifts[sample] - lowest, F64(box_width) / 2.0)
-  }
-}
-
-proof fn conversion_keeps_order(small: Int, large: Int) {
-  require Int.min_value() <= small <= large <= Int.max_value()
-
-  claim -1e19 <= F64(small) <= F64(large) <= 1e19
-}
-
-proof fn sum_keeps_order(small: F64, large: F64, rise: F64, wall: F64) {
-  require small.is_finite(), large.is_finite(), small <= large
-
-  claim if large + rise - wall <= wall_margin { small + rise - wall <= wall_margin }
-}
-
-// Returns the distance from the axle to the bottom of the roller.
-fn Profile.roller_bottom(self, sample: Size) -> F64 {
-  require sample < @lifts.size
-
-  F64(@radius) + (@lifts[sample] - @lowest)
-}
-
-// Lowers the roller onto the outline. It's meant to stop on the sample's own point, but the
-// straight lines cut across hollows, so other wood may stop it first.
-pub fn Profile.landing(self, outline: [Point], sample: Size) -> Landing {
-  require sample < @lifts.size < outline.size
-
-  claim every tolerance: F64 {
-    @keeps_lift(result, sample, tolerance) == @lets_roller_down(outline, sample, tolerance)
-  }
-
-  top = Point { x: 0.0, y: 1.0 }.turned_clockwise(F64(sample) * @step())
-  var highest = Landing { height: @center_height(sample), tangent: @heading(sample) }
-  var start = outline[0].with_top(top)
-  for next in 1..outline.size {
-    invariant identical(start, outline[next - 1].with_top(top))
-    invariant every tolerance: F64 {
-      @keeps_lift(highest, sample, tolerance)
-        == @lets_roller_down(outline[..next], sample, tolerance)
-    }
-
-    end = outline[next].with_top(top)
-
-    // Landing on the sample's own point again would only add rounding.
-    if next - 1 != sample { highest.rise_to(land_on_corner(start, @roller_radius)) }
-    highest.rise_to(land_on_line(start, end, @roller_radius))
-    start = end
-  }
-
-  highest
-}
-
 // Returns where the roller touches the cam.
 fn Profile.contact(self, sample: Size) -> Point {
   require sample < @lifts.size
@@ -259,6 +220,13 @@ fn Profile.chord(self, sample: Size, neighbor: Size, turn: F64) -> Point {
   half_sine = (turn / 2.0).sin()
   droop = 2.0 * height * half_sine * half_sine
   Point { x: height * turn.sin(), y: @lifts[neighbor] - @lifts[sample] - droop }
+}
+
+// Returns the distance from the axle to the bottom of the roller.
+fn Profile.roller_bottom(self, sample: Size) -> F64 {
+  require sample < @lifts.size
+
+  F64(@radius) + (@lifts[sample] - @lowest)
 }
 
 // Returns the distance from the axle to the roller's center.

@@ -1,14 +1,14 @@
 // A motion that's drawn as marks joined by straight lines, and how far it may be eased. It knows
 // nothing of cams.
 
-part proofs/closed_sketch, proofs/more_leeway
+part proofs/closed_sketch, proofs/more_leeway, proofs/poses
 
 // A sketch is read at each whole degree.
 pub const degrees = 360
 pub const max_reach = 45
 
 // Added to every leeway, so that rounding doesn't decide a tie in numbers such as 0.1.
-const rounding_margin = 1e-9
+const leeway_margin = 1e-9
 
 pub type Degree = Int where 0 <= it < degrees
 
@@ -82,17 +82,6 @@ pub spec fn Sketch.is_met_at(self, at: Int, lifts: [F64]) -> Bool {
   lifts.size == 360 and (lift_at(lifts, mark.angle) - mark.lift).abs() <= mark.leeway + 1e-9
 }
 
-// However the sketch is read and the lifts are joined, a pose on a whole degree is kept.
-pub proof fn keeps_pose(drawn: Sketch, lifts: [F64], at: Size, degree: Size) {
-  require drawn.is_followed_by(lifts), at < drawn.marks.size
-  require degree <= 360, drawn.marks[at].angle == F64(degree)
-
-  claim (lifts[degree % 360] - drawn.marks[at].lift).abs() <= drawn.marks[at].leeway + 1e-9
-
-  prove drawn.is_met_at(at, lifts)
-  prove lift_at(lifts, drawn.marks[at].angle) == lifts[degree % 360]
-}
-
 // There's a mark at 0 degrees, and one at 360.
 pub spec fn has_repeat(marks: [Mark]) -> Bool {
   marks.size >= 2 and marks[0].angle == 0.0 and marks[marks.size - 1].angle == 360.0
@@ -138,7 +127,7 @@ fn Sketch.first_past(self, angle: F64) -> Size {
   @marks.partition_point(mark => mark.angle <= angle)
 }
 
-fn Mark.allows(self, lift: F64) -> Bool { (lift - @lift).abs() <= @leeway + rounding_margin }
+fn Mark.allows(self, lift: F64) -> Bool { (lift - @lift).abs() <= @leeway + leeway_margin }
 
 // Returns the height at `angle` of the straight lines that join `lifts`.
 fn lift_at(lifts: [F64], angle: F64) -> F64 {
