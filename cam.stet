@@ -11,7 +11,7 @@ import ./sketch {
   keeps_repeat, max_reach, meets_repeat, more_leeway_allows,
 }
 
-part cut_sketch, proofs/easings, proofs/growing, proofs/relaxing
+part arguments, cut_sketch, proofs/easings, proofs/growing, proofs/relaxing
 
 // With a finer tolerance or a larger roller, a float's rounding would be taken for an undercut.
 export const min_tolerance = 1e-9
@@ -167,50 +167,6 @@ export fn cut(lifts: [F64], toy: Toy, edit outline: [Point]) -> Int fails Proble
   radius
 }
 
-spec fn is_sound(lifts: [F64], toy: Toy, outline_size: Int) -> Bool {
-  3 <= lifts.size < outline_size and every lift in lifts { lift.is_finite() } and is_sound_toy(toy)
-}
-
-spec fn is_sound_toy(toy: Toy) -> Bool {
-  1e-9 <= toy.tolerance < toy.roller_radius <= 1e6
-    and 0.0 < toy.slope_limit < 90.0
-    and toy.min_radius >= 1
-    and toy.box_width >= 1
-}
-
-spec fn is_first_mistake(mistake: BadInput, lifts: [F64], toy: Toy, outline_size: Int) -> Bool {
-  has_mistake(mistake, lifts, toy, outline_size) and every other: BadInput {
-    if rank(other) < rank(mistake) { not has_mistake(other, lifts, toy, outline_size) }
-  }
-}
-
-spec fn has_mistake(mistake: BadInput, lifts: [F64], toy: Toy, outline_size: Int) -> Bool {
-  match mistake {
-    :too_few_lifts => lifts.size < 3
-    :lift_not_finite(at) => at < lifts.size and not lifts[at].is_finite()
-    :roller_radius => not 0.0 < toy.roller_radius <= 1e6
-    :slope_limit => not 0.0 < toy.slope_limit < 90.0
-    :tolerance => not 1e-9 <= toy.tolerance < toy.roller_radius
-    :min_radius => toy.min_radius < 1
-    :box_width => toy.box_width < 1
-    :outline_too_short => outline_size < lifts.size + 1
-  }
-}
-
-// Where a mistake is: in which argument of `cut`, and then in which of its lifts or fields.
-spec fn rank(mistake: BadInput) -> (Int, Int) {
-  match mistake {
-    :too_few_lifts => (1, -1)
-    :lift_not_finite(at) => (1, at)
-    :roller_radius => (2, 0)
-    :slope_limit => (2, 1)
-    :tolerance => (2, 2)
-    :min_radius => (2, 3)
-    :box_width => (2, 4)
-    :outline_too_short => (3, 0)
-  }
-}
-
 spec fn works(lifts: [F64], toy: Toy, radius: Int) -> Bool {
   opaque
 
@@ -280,26 +236,6 @@ spec fn has_its_reasons(offense: Offense, profile: Profile, toy: Toy) -> Bool {
     and offense.jams != (slope <= toy.slope_limit)
     and offense.is_undercut != can_follow
     and offense.hits_box != profile.fits(sample, toy.box_width)
-}
-
-fn find_mistake(lifts: [F64], toy: Toy, outline_size: Size) -> BadInput? {
-  claim (result is none) == is_sound(lifts, toy, outline_size)
-  claim if result is some(mistake) { is_first_mistake(mistake, lifts, toy, outline_size) }
-
-  if lifts.size < min_samples { return :too_few_lifts }
-  if lifts.find_where(lift => not lift.is_finite()) is some(at) { return :lift_not_finite(at) }
-  if find_toy_mistake(toy) is some(mistake) { return mistake }
-  if outline_size <= lifts.size { return :outline_too_short }
-  none
-}
-
-fn find_toy_mistake(toy: Toy) -> BadInput? {
-  if not 0.0 < toy.roller_radius <= max_roller_radius { return :roller_radius }
-  if not 0.0 < toy.slope_limit < 90.0 { return :slope_limit }
-  if not min_tolerance <= toy.tolerance < toy.roller_radius { return :tolerance }
-  if toy.min_radius < 1 { return :min_radius }
-  if toy.box_width < 1 { return :box_width }
-  none
 }
 
 // Returns the smallest radius that passes and true, or else the last one that was worth trying and

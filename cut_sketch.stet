@@ -212,76 +212,6 @@ spec fn is_misfit_of(misfit: Misfit, lifts: [F64], toy: Toy) -> Bool {
     }
 }
 
-spec fn is_sound_sketch(marks: [Mark], toy: Toy, outline_size: Int, lifts_size: Int) -> Bool {
-  are_sound_marks(marks) and is_sound_toy(toy) and outline_size >= 361 and lifts_size >= 360
-}
-
-spec fn are_sound_marks(marks: [Mark]) -> Bool {
-  marks.size >= 1 and every at in 0..marks.size { sound_fields(marks, at) == 3 }
-}
-
-// How many of a mark's three fields come before its first bad one.
-spec fn sound_fields(marks: [Mark], at: Int) -> Int {
-  mark = marks.get(at) else return 0
-  if not 0.0 <= mark.angle <= 360.0 { return 0 }
-  if at > 0 and not marks[at - 1].angle < mark.angle { return 0 }
-  if not -1e6 <= mark.lift <= 1e6 { return 1 }
-  if not 0.001 <= mark.leeway <= 1e6 { return 2 }
-  3
-}
-
-spec fn is_first_bad_field(marks: [Mark], at: Int, field: Int) -> Bool {
-  at < marks.size
-    and sound_fields(marks, at) == field
-    and every earlier in 0..at { sound_fields(marks, earlier) == 3 }
-}
-
-spec fn is_first_sketch_mistake(
-  mistake: BadSketchInput,
-  marks: [Mark],
-  toy: Toy,
-  outline_size: Int,
-  lifts_size: Int,
-) -> Bool {
-  can_be_cut = are_sound_marks(marks) and is_sound_toy(toy)
-  match mistake {
-    :no_marks => marks.size == 0
-    :angle(at) => is_first_bad_field(marks, at, 0)
-    :lift(at) => is_first_bad_field(marks, at, 1)
-    :leeway(at) => is_first_bad_field(marks, at, 2)
-
-    // It's what `cut` names if its other arguments are good.
-    :toy(field) => are_sound_marks(marks) and is_first_mistake(field, [0.0, 0.0, 0.0], toy, 4)
-    :outline_too_short => can_be_cut and outline_size < 361
-    :lifts_too_short => can_be_cut and outline_size >= 361 and lifts_size < 360
-  }
-}
-
-fn find_sketch_mistake(
-  marks: [Mark],
-  toy: Toy,
-  outline_size: Size,
-  lifts_size: Size,
-) -> BadSketchInput? {
-  claim (result is none) == is_sound_sketch(marks, toy, outline_size, lifts_size)
-  claim if result is some(mistake) {
-    is_first_sketch_mistake(mistake, marks, toy, outline_size, lifts_size)
-  }
-
-  if marks.is_empty() { return :no_marks }
-  for at, mark in marks {
-    is_in_order = at == 0 or marks[at - 1].angle < mark.angle
-    if not (0.0 <= mark.angle <= 360.0 and is_in_order) { return :angle(at) }
-    if not -max_lift <= mark.lift <= max_lift { return :lift(at) }
-    if not min_leeway <= mark.leeway <= max_leeway { return :leeway(at) }
-  }
-
-  if find_toy_mistake(toy) is some(mistake) { return :toy(mistake) }
-  if outline_size <= degrees { return :outline_too_short }
-  if lifts_size < degrees { return :lifts_too_short }
-  none
-}
-
 data Easing { reach: Reach, ending: Ending, lifts: Motion }
 
 // Returns them from the least reach to the widest, and the one without a repeat first. Each is
