@@ -11,7 +11,8 @@ import ./sketch {
   keeps_repeat, max_reach, meets_repeat, more_leeway_allows,
 }
 
-part arguments, cut_sketch, proofs/easings, proofs/growing, proofs/relaxing
+part arguments, cut_sketch, offenses, search
+part proofs/easings, proofs/growing, proofs/relaxing
 
 // With a finer tolerance or a larger roller, a float's rounding would be taken for an undercut.
 export const min_tolerance = 1e-9
@@ -236,159 +237,4 @@ spec fn has_its_reasons(offense: Offense, profile: Profile, toy: Toy) -> Bool {
     and offense.jams != (slope <= toy.slope_limit)
     and offense.is_undercut != can_follow
     and offense.hits_box != profile.fits(sample, toy.box_width)
-}
-
-// Returns the smallest radius that passes and true, or else the last one that was worth trying and
-// false. Each is tried in turn, since a cam can pass at one size and fail at a larger one.
-inline fn choose_radius(lifts: [F64], toy: Toy) -> (Int, Bool) {
-  require lifts.size >= min_samples
-
-  claim result.0 >= toy.min_radius and result.1 == works(lifts, toy, result.0)
-  claim every smaller in toy.min_radius..result.0 { not works(lifts, toy, smaller) }
-  claim result.1 or every larger: Int { larger <= result.0 or not works(lifts, toy, larger) }
-  claim result.1 or is_last_to_try(lifts, toy, result.0)
-
-  var radius = toy.min_radius
-  while not passes(lifts, toy, radius) {
-    invariant radius == toy.min_radius or has_room(lifts, toy, radius)
-    decreases toy.box_width / 2 - radius
-
-    if not can_grow(lifts, toy, radius) { return (radius, false) }
-    radius += 1
-  }
-
-  (radius, true)
-}
-
-// Returns true if the box has room for the highest lift on a cam that's 1 mm larger.
-fn can_grow(lifts: [F64], toy: Toy, radius: Int) -> Bool {
-  require lifts.size >= min_samples
-
-  claim if result {
-    radius < toy.box_width / 2 and has_room(lifts, toy, radius + 1)
-  }
-
-  claim result or every larger: Int { larger <= radius or not has_room(lifts, toy, larger) }
-  claim result or every larger: Int { larger <= radius or not works(lifts, toy, larger) }
-
-  if radius >= toy.box_width / 2 { return false }
-  grown = Profile.new(lifts, radius + 1, toy.roller_radius)
-  for sample in 0..lifts.size {
-    if not grown.has_headroom(sample, toy.box_width) {
-      prove every larger: Int {
-        larger <= radius or not (has_room(lifts, toy, larger) or works(lifts, toy, larger))
-      } by {
-        no_larger_cam_works(lifts, toy, sample, radius + 1, larger)
-      }
-
-      return false
-    }
-  }
-
-  true
-}
-
-// This and `choose_radius` are inlined, which saves `cut` 3% of its work on a dozen samples.
-inline fn passes(lifts: [F64], toy: Toy, radius: Int) -> Bool {
-  require lifts.size >= min_samples
-
-  claim result == works(lifts, toy, radius)
-
-  profile = Profile.new(lifts, radius, toy.roller_radius)
-
-  // Most sizes fail here, which spares comparing each sample with the whole outline.
-  for sample in 0..lifts.size {
-    if not (profile.path_slope(sample) <= toy.slope_limit and profile.bends_gently(sample)) {
-      return false
-    }
-  }
-
-  outline = profile.outline()
-  for sample in 0..lifts.size {
-    if offense_at(profile, outline, toy, sample) is not none { return false }
-  }
-
-  true
-}
-
-fn list_offenses(lifts: [F64], toy: Toy, radius: Int) -> List<Offense> {
-  require lifts.size >= min_samples
-
-  claim lists_faults(result, lifts, toy, radius)
-  claim result.is_empty() == works(lifts, toy, radius)
-  claim every offense in result {
-    has_its_angle(offense, lifts.size)
-      and has_its_reasons(offense, Profile.new(lifts, radius, toy.roller_radius), toy)
-  }
-
-  profile = Profile.new(lifts, radius, toy.roller_radius)
-  outline = profile.outline()
-  var offenses = List<Offense>()
-  for sample in 0..lifts.size {
-    invariant every offense in offenses {
-      has_its_angle(offense, lifts.size) and has_its_reasons(offense, profile, toy)
-    }
-
-    invariant offenses.map(offense => offense.sample)
-      == range_list(0, sample).filter(done => not works_at(profile, toy, done))
-    invariant offenses.is_empty() == every done in 0..sample { works_at(profile, toy, done) }
-
-    if offense_at(profile, outline, toy, sample) is some(offense) { offenses.push(offense) }
-  }
-
-  offenses
-}
-
-// Each test asks whether the sample is good, so that a NaN from an overflow offends too.
-fn offense_at(profile: Profile, outline: [Point], toy: Toy, sample: Size) -> Offense? {
-  require sample < profile.lifts.size < outline.size
-
-  claim if identical(outline, profile.outline()) {
-    (result is none) == works_at(profile, toy, sample)
-  }
-
-  claim if result is some(offense) {
-    offense.sample == sample and has_its_angle(offense, profile.lifts.size)
-  }
-
-  claim if identical(outline, profile.outline()) and result is some(offense) {
-    has_its_reasons(offense, profile, toy)
-  }
-
-  landing = profile.landing(outline, sample)
-  slope = profile.slope(landing, sample)
-  jams = not slope <= toy.slope_limit
-
-  // Wood that's too deep in the roller also holds it too high. But a landing overlooks a point that
-  // has overflowed, and the second test doesn't.
-  is_clear = profile.keeps_lift(landing, sample, toy.tolerance)
-    and clears_roller(profile, outline, sample, toy.roller_radius - toy.tolerance)
-  is_undercut = not (profile.bends_gently(sample) and profile.runs_onward(sample) and is_clear)
-  hits_box = not profile.fits(sample, toy.box_width)
-  if not (jams or is_undercut or hits_box) { return none }
-
-  angle = 360.0 * F64(sample) / F64(profile.lifts.size)
-  Offense { sample, angle, slope, jams, is_undercut, hits_box }
-}
-
-// Returns true if the roller's center is outside the outline, and at least `distance` from it.
-fn clears_roller(profile: Profile, outline: [Point], sample: Size, distance: F64) -> Bool {
-  require sample < profile.lifts.size
-
-  claim if identical(outline, profile.outline()) {
-    result == roller_is_clear(profile, sample, distance)
-  }
-
-  prove if identical(outline, profile.outline()) {
-    every edge in 0..profile.lifts.size {
-      identical(outline[edge], profile.point(edge))
-        and identical(
-          outline[edge + 1],
-          profile.point(if edge + 1 == profile.lifts.size { 0 } else { edge + 1 }),
-        )
-    }
-  }
-
-  center = profile.center(sample)
-  center.is_clear_of(outline, distance) and not center.is_inside(outline)
 }

@@ -276,40 +276,3 @@ spec fn lists_allowed(easings: [Easing], drawn: Sketch, end: Int) -> Bool {
 spec fn Easing.rank(self) -> Int {
   2 * @reach + if @ending == :with_repeat { 1 } else { 0 }
 }
-
-// Returns the smallest radius that passes with any of `easings`, and the position of the first that
-// it passes with. They all grow together, so that no time goes on radii beyond the answer.
-fn choose_easing(easings: [Easing], toy: Toy) -> (Int, Size)? {
-  claim if result is some((radius, at)) {
-    radius >= toy.min_radius
-      and at < easings.size
-      and works(easings[at].lifts, toy, radius)
-      and every earlier in 0..at { not works(easings[earlier].lifts, toy, radius) }
-      and every easing in easings { needs_at_least(easing.lifts, toy, radius) }
-  }
-
-  claim if result is none {
-    every easing in easings { never_works(easing.lifts, toy) }
-  }
-
-  var radius = toy.min_radius
-  loop {
-    // Each smaller radius has failed with every easing.
-    invariant every easing in easings { needs_at_least(easing.lifts, toy, radius) }
-    decreases toy.box_width / 2 - radius
-
-    if easings.find_where(easing => passes(easing.lifts, toy, radius)) is some(at) {
-      return (radius, at)
-    }
-
-    if not easings.any(easing => can_grow(easing.lifts, toy, radius)) { return none }
-    radius += 1
-  }
-}
-
-fn find_misfit(lifts: Motion, toy: Toy) -> Misfit {
-  claim if never_works(lifts, toy) { is_misfit_of(result, lifts, toy) }
-
-  (radius, _) = choose_radius(lifts, toy)
-  Misfit { radius, offenses: list_offenses(lifts, toy, radius) }
-}
