@@ -158,9 +158,9 @@ export fn cut(lifts: [F64], toy: Toy, edit outline: [Point]) -> Int fails Proble
 
   if find_mistake(lifts, toy, outline.size) is some(mistake) { fail :bad_input(mistake) }
 
-  (radius, has_passed) = choose_radius(lifts, toy)
-  if not has_passed {
-    fail :no_fit(Misfit { radius, offenses: list_offenses(lifts, toy, radius) })
+  radius = match search_radii(lifts, toy) {
+    :smallest(smallest) => smallest
+    :none_up_to(last) => fail :no_fit(misfit_at(lifts, toy, last))
   }
 
   points = Profile.new(lifts, radius, toy.roller_radius).outline()

@@ -142,9 +142,9 @@ export fn cut_sketch(marks: [Mark], toy: Toy, edit outline: [Point], edit lifts:
   // If two have the widest reach, this is the first, which is the one without a repeat.
   widest = easings.max_by(easing => easing.reach)
     else fail :no_reach(drawn.marks_missed_by(drawn.eased(0)))
-  (radius, at) = choose_easing(easings, toy) else {
+  Choice { radius, at } = search_easings(easings, toy) else {
     proof none_fits(easings, drawn, toy, widest)
-    misfit = find_misfit(widest.lifts, toy)
+    misfit = misfit_at(widest.lifts, toy, last_radius_to_try(widest.lifts, toy))
     fail :no_fit(EasedMisfit { reach: widest.reach, misfit })
   }
 

@@ -2,7 +2,7 @@
 
 part of cam
 
-// This and `choose_radius` are inlined, which saves `cut` 3% of its work on a dozen samples.
+// This and `search_radii` are inlined, which saves `cut` 3% of its work on a dozen samples.
 inline fn passes(lifts: [F64], toy: Toy, radius: Int) -> Bool {
   require lifts.size >= min_samples
 
@@ -23,6 +23,17 @@ inline fn passes(lifts: [F64], toy: Toy, radius: Int) -> Bool {
   }
 
   true
+}
+
+// Says why no size fits, given the last radius that was worth trying.
+fn misfit_at(lifts: [F64], toy: Toy, radius: Int) -> Misfit {
+  require lifts.size >= min_samples
+
+  claim if never_works(lifts, toy) and is_last_to_try(lifts, toy, radius) {
+    is_misfit_of(result, lifts, toy)
+  }
+
+  Misfit { radius, offenses: list_offenses(lifts, toy, radius) }
 }
 
 fn list_offenses(lifts: [F64], toy: Toy, radius: Int) -> List<Offense> {

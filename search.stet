@@ -1,33 +1,40 @@
-// Searches for the smallest radius that passes.
+// Searches for the smallest radius that passes: `search_radii` for one motion, and `search_easings`
+// for several at once. Both try each radius in turn, since a cam can pass at one size and fail at a
+// larger one.
 
 part of cam
 
-// Returns the smallest radius that passes and true, or else the last one that was worth trying and
-// false. Each is tried in turn, since a cam can pass at one size and fail at a larger one.
-inline fn choose_radius(lifts: [F64], toy: Toy) -> (Int, Bool) {
+// How the search for one motion ended. `none_up_to` has the last radius that was worth trying.
+type Sizing = smallest(Int) | none_up_to(Int)
+
+inline fn search_radii(lifts: [F64], toy: Toy) -> Sizing {
   require lifts.size >= min_samples
 
-  claim result.0 >= toy.min_radius and result.1 == works(lifts, toy, result.0)
-  claim every smaller in toy.min_radius..result.0 { not works(lifts, toy, smaller) }
-  claim result.1 or every larger: Int { larger <= result.0 or not works(lifts, toy, larger) }
-  claim result.1 or is_last_to_try(lifts, toy, result.0)
+  claim match result {
+    :smallest(radius) =>
+      radius >= toy.min_radius and works(lifts, toy, radius) and needs_at_least(lifts, toy, radius)
+    :none_up_to(last) => never_works(lifts, toy) and is_last_to_try(lifts, toy, last)
+  }
 
   var radius = toy.min_radius
   while not passes(lifts, toy, radius) {
     invariant radius == toy.min_radius or has_room(lifts, toy, radius)
     decreases toy.box_width / 2 - radius
 
-    if not can_grow(lifts, toy, radius) { return (radius, false) }
+    if not can_grow(lifts, toy, radius) { return :none_up_to(radius) }
     radius += 1
   }
 
-  (radius, true)
+  :smallest(radius)
 }
 
-// Returns the smallest radius that passes with any of `easings`, and the position of the first that
-// it passes with. They all grow together, so that no time goes on radii beyond the answer.
-fn choose_easing(easings: [Easing], toy: Toy) -> (Int, Size)? {
-  claim if result is some((radius, at)) {
+// The smallest radius that passes with any easing, and the position of the first that it
+// passes with.
+data Choice { radius: Int, at: Size }
+
+// The easings all grow together, so that no time goes on radii beyond the answer.
+fn search_easings(easings: [Easing], toy: Toy) -> Choice? {
+  claim if result is some(Choice { radius, at }) {
     radius >= toy.min_radius
       and at < easings.size
       and works(easings[at].lifts, toy, radius)
@@ -46,7 +53,7 @@ fn choose_easing(easings: [Easing], toy: Toy) -> (Int, Size)? {
     decreases toy.box_width / 2 - radius
 
     if easings.find_where(easing => passes(easing.lifts, toy, radius)) is some(at) {
-      return (radius, at)
+      return Choice { radius, at }
     }
 
     if not easings.any(easing => can_grow(easing.lifts, toy, radius)) { return none }
@@ -54,11 +61,22 @@ fn choose_easing(easings: [Easing], toy: Toy) -> (Int, Size)? {
   }
 }
 
-fn find_misfit(lifts: Motion, toy: Toy) -> Misfit {
-  claim if never_works(lifts, toy) { is_misfit_of(result, lifts, toy) }
+// Returns the radius at which `search_radii` would give up, without judging any cam. Easings run
+// out of room at different radii, so `search_easings` doesn't learn this of any one.
+fn last_radius_to_try(lifts: [F64], toy: Toy) -> Int {
+  require lifts.size >= min_samples
 
-  (radius, _) = choose_radius(lifts, toy)
-  Misfit { radius, offenses: list_offenses(lifts, toy, radius) }
+  claim is_last_to_try(lifts, toy, result)
+
+  var radius = toy.min_radius
+  while can_grow(lifts, toy, radius) {
+    invariant radius == toy.min_radius or has_room(lifts, toy, radius)
+    decreases toy.box_width / 2 - radius
+
+    radius += 1
+  }
+
+  radius
 }
 
 // Returns true if the box has room for the highest lift on a cam that's 1 mm larger.
