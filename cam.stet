@@ -11,7 +11,7 @@ import ./sketch {
   keeps_repeat, max_reach, meets_repeat, more_leeway_allows,
 }
 
-part arguments, cut_sketch, offenses, search
+part arguments, cut_sketch, offenses, promises, search
 part proofs/easings, proofs/growing, proofs/relaxing
 
 // With a finer tolerance or a larger roller, a float's rounding would be taken for an undercut.
@@ -94,10 +94,7 @@ export fn cut(lifts: [F64], toy: Toy, edit outline: [Point]) -> Int fails Proble
   claim if fails { identical(outline, old outline) }
 
   // The radius is the smallest that works.
-  claim if succeeds { result >= toy.min_radius and works(lifts, toy, result) }
-  claim if succeeds {
-    every radius in toy.min_radius..result { not works(lifts, toy, radius) }
-  }
+  claim if succeeds { is_smallest_radius(result, lifts, toy) }
 
   // The array holds that cam's outline, which is closed, and the rest of it is as it was.
   claim if succeeds {
@@ -129,24 +126,7 @@ export fn cut(lifts: [F64], toy: Toy, edit outline: [Point]) -> Int fails Proble
   }
 
   // If none fits, then no radius at all would have, and the reason is given.
-  claim if fails :no_fit(_) {
-    every radius: Int { radius < toy.min_radius or not works(lifts, toy, radius) }
-  }
-
-  claim if fails :no_fit(misfit) {
-    not misfit.offenses.is_empty() and lists_faults(misfit.offenses, lifts, toy, misfit.radius)
-  }
-
-  // The offenses are those of the largest cam that has room, or of the smallest if none has.
-  claim if fails :no_fit(misfit) { is_last_to_try(lifts, toy, misfit.radius) }
-
-  // Each offense says where it is, how steep it is, and all that's wrong there.
-  claim if fails :no_fit(misfit) {
-    every offense in misfit.offenses {
-      has_its_angle(offense, lifts.size)
-        and has_its_reasons(offense, Profile.new(lifts, misfit.radius, toy.roller_radius), toy)
-    }
-  }
+  claim if fails :no_fit(misfit) { never_works(lifts, toy) and is_misfit_of(misfit, lifts, toy) }
 
   // The maker always has something to change, and a slope that's over her limit is called a jam.
   claim if fails :no_fit(misfit) {
@@ -166,75 +146,4 @@ export fn cut(lifts: [F64], toy: Toy, edit outline: [Point]) -> Int fails Proble
   points = Profile.new(lifts, radius, toy.roller_radius).outline()
   for at, point in points { outline[at] = point }
   radius
-}
-
-spec fn works(lifts: [F64], toy: Toy, radius: Int) -> Bool {
-  opaque
-
-  lifts.size >= 3 and every sample in 0..lifts.size {
-    works_at(Profile.new(lifts, radius, toy.roller_radius), toy, sample)
-  }
-}
-
-// The outline always has one point more than the lifts. Testing that lets `works` be opaque.
-spec fn works_at(profile: Profile, toy: Toy, sample: Int) -> Bool {
-  0 <= sample < profile.lifts.size < profile.outline().size
-    and profile.slope(profile.landing(profile.outline(), sample), sample) <= toy.slope_limit
-    and profile.bends_gently(sample)
-    and profile.runs_onward(sample)
-    and roller_is_clear(profile, sample, toy.roller_radius - toy.tolerance)
-    and profile.lets_roller_down(profile.outline(), sample, toy.tolerance)
-    and profile.fits(sample, toy.box_width)
-}
-
-// No edge of the outline, including the one that closes it, is too near the roller's center or
-// passes over it.
-spec fn roller_is_clear(profile: Profile, sample: Int, distance: F64) -> Bool {
-  count = profile.lifts.size
-  0 <= sample < count and every edge in 0..count {
-    center = profile.center(sample)
-    (start, end) =
-      (profile.point(edge), profile.point(if edge + 1 == count { 0 } else { edge + 1 }))
-    center.distance_squared_to(start, end) >= distance * distance
-      and not center.is_under(start, end)
-  }
-}
-
-spec fn is_last_to_try(lifts: [F64], toy: Toy, radius: Int) -> Bool {
-  (radius == toy.min_radius or (radius > toy.min_radius and has_room(lifts, toy, radius)))
-    and every larger: Int { larger <= radius or not has_room(lifts, toy, larger) }
-}
-
-// On a cam of this radius, no lift passes the wall by more than a billionth of a millimeter.
-spec fn has_room(lifts: [F64], toy: Toy, radius: Int) -> Bool {
-  lowest = lifts.min() else return false
-  radius <= toy.box_width / 2 and every lift in lifts {
-    F64(radius) + (lift - lowest) - F64(toy.box_width) / 2.0 <= 1e-9
-  }
-}
-
-// The offenses name each sample that doesn't work, once and in order, and no other.
-spec fn lists_faults(offenses: [Offense], lifts: [F64], toy: Toy, radius: Int) -> Bool {
-  lifts.size >= 3
-    and offenses.map(offense => offense.sample) == range_list(0, lifts.size)
-      .filter(sample => not works_at(Profile.new(lifts, radius, toy.roller_radius), toy, sample))
-}
-
-spec fn has_its_angle(offense: Offense, samples: Size) -> Bool {
-  identical(offense.angle, 360.0 * F64(offense.sample) / F64(samples))
-}
-
-// The offense gives its sample's slope, and each reason exactly if it applies.
-spec fn has_its_reasons(offense: Offense, profile: Profile, toy: Toy) -> Bool {
-  sample = offense.sample
-  if sample >= profile.lifts.size { return false }
-  can_follow = profile.bends_gently(sample)
-    and profile.runs_onward(sample)
-    and roller_is_clear(profile, sample, toy.roller_radius - toy.tolerance)
-    and profile.lets_roller_down(profile.outline(), sample, toy.tolerance)
-  slope = profile.slope(profile.landing(profile.outline(), sample), sample)
-  identical(offense.slope, slope)
-    and offense.jams != (slope <= toy.slope_limit)
-    and offense.is_undercut != can_follow
-    and offense.hits_box != profile.fits(sample, toy.box_width)
 }

@@ -47,6 +47,7 @@ pub type SketchProblem = bad_input(BadSketchInput) | no_reach(List<Size>) | no_f
 // and in the marks' own heights. They're only changed if the call succeeds.
 export fn cut_sketch(marks: [Mark], toy: Toy, edit outline: [Point], edit lifts: [F64]) -> EasedCam
     fails SketchProblem {
+  spec drawn = Sketch.new(marks)
   claim terminates
 
   // Only bad arguments are called bad, and the first one is named.
@@ -66,21 +67,19 @@ export fn cut_sketch(marks: [Mark], toy: Toy, edit outline: [Point], edit lifts:
 
   // The lifts never stray from any of the sketch by more than the leeway and a billionth of
   // a millimeter.
-  claim if succeeds { Sketch.new(marks).is_followed_by(lifts[..360]) }
+  claim if succeeds { drawn.is_followed_by(lifts[..360]) }
 
   // They're those of the reach that's named, and are read without a repeat if that does as well.
   claim if succeeds {
-    can_omit = gives_cam(Sketch.new(marks), result.reach, :without_repeat, toy, result.radius)
+    can_omit = gives_cam(drawn, result.reach, :without_repeat, toy, result.radius)
     ending: Ending = if can_omit { :without_repeat } else { :with_repeat }
-    identical(lifts[..360], motion(Sketch.new(marks), result.reach, ending))
-      and gives_cam(Sketch.new(marks), result.reach, ending, toy, result.radius)
+    identical(lifts[..360], motion(drawn, result.reach, ending))
+      and gives_cam(drawn, result.reach, ending, toy, result.radius)
   }
 
   // The radius and the outline are what `cut` is proved to give for those lifts.
   claim if succeeds {
-    result.radius >= toy.min_radius
-      and works(lifts[..360], toy, result.radius)
-      and needs_at_least(lifts[..360], toy, result.radius)
+    is_smallest_radius(result.radius, lifts[..360], toy)
       and identical(
         outline[..361],
         Profile.new(lifts[..360], result.radius, toy.roller_radius).outline(),
@@ -90,65 +89,57 @@ export fn cut_sketch(marks: [Mark], toy: Toy, edit outline: [Point], edit lifts:
   // No allowed easing gives a smaller radius, and no lesser reach gives the same.
   claim if succeeds {
     every reach in 0..=45 {
-      every smaller in toy.min_radius..result.radius {
-        not has_cam(Sketch.new(marks), reach, toy, smaller)
-      }
+      every smaller in toy.min_radius..result.radius { not has_cam(drawn, reach, toy, smaller) }
     }
   }
 
   claim if succeeds {
-    every lesser in 0..result.reach { not has_cam(Sketch.new(marks), lesser, toy, result.radius) }
+    every lesser in 0..result.reach { not has_cam(drawn, lesser, toy, result.radius) }
   }
 
   // If it says that no reach is allowed, then none is, and it lists what a reach of 0 misses.
   claim if fails :no_reach(missed) {
-    every reach in 0..=45 { not allows_reach(Sketch.new(marks), reach) }
-      and missed == missed_marks(Sketch.new(marks))
+    every reach in 0..=45 { not allows_reach(drawn, reach) } and missed == missed_marks(drawn)
   }
 
   // If it says that none fits, then no radius would have with any allowed easing.
   claim if fails :no_fit(_) {
     every reach in 0..=45 {
       every radius: Int {
-        radius < toy.min_radius or not has_cam(Sketch.new(marks), reach, toy, radius)
+        radius < toy.min_radius or not has_cam(drawn, reach, toy, radius)
       }
     }
   }
 
   // The offenses are those of the widest allowed reach, without a repeat if that's allowed.
   claim if fails :no_fit(widest) {
-    every reach in 0..=45 {
-      reach <= widest.reach or not allows_reach(Sketch.new(marks), reach)
-    }
+    every reach in 0..=45 { reach <= widest.reach or not allows_reach(drawn, reach) }
   }
 
   claim if fails :no_fit(widest) {
-    can_omit = is_allowed(Sketch.new(marks), widest.reach, :without_repeat)
+    can_omit = is_allowed(drawn, widest.reach, :without_repeat)
     ending: Ending = if can_omit { :without_repeat } else { :with_repeat }
-    eased = motion(Sketch.new(marks), widest.reach, ending)
-    is_allowed(Sketch.new(marks), widest.reach, ending)
-      and if Profile.new(eased, widest.misfit.radius, toy.roller_radius).outline() returns _ {
-        is_misfit_of(widest.misfit, eased, toy)
-      }
+    eased = motion(drawn, widest.reach, ending)
+    is_allowed(drawn, widest.reach, ending) and is_misfit_of(widest.misfit, eased, toy)
   }
 
   if find_sketch_mistake(marks, toy, outline.size, lifts.size) is some(mistake) {
     fail :bad_input(mistake)
   }
 
-  drawn = Sketch.new(marks)
-  easings = allowed_easings(drawn)
+  sketch = Sketch.new(marks)
+  easings = allowed_easings(sketch)
 
   // If two have the widest reach, this is the first, which is the one without a repeat.
   widest = easings.max_by(easing => easing.reach)
-    else fail :no_reach(drawn.marks_missed_by(drawn.eased(0)))
+    else fail :no_reach(sketch.marks_missed_by(sketch.eased(0)))
   Choice { radius, at } = search_easings(easings, toy) else {
-    proof none_fits(easings, drawn, toy, widest)
+    proof none_fits(easings, sketch, toy, widest)
     misfit = misfit_at(widest.lifts, toy, last_radius_to_try(widest.lifts, toy))
     fail :no_fit(EasedMisfit { reach: widest.reach, misfit })
   }
 
-  proof first_is_best(easings, drawn, toy, radius, at)
+  proof first_is_best(easings, sketch, toy, radius, at)
   points = Profile.new(easings[at].lifts, radius, toy.roller_radius).outline()
   for degree, point in points { outline[degree] = point }
   for degree, lift in easings[at].lifts { lifts[degree] = lift }
@@ -191,25 +182,6 @@ spec fn has_cam(drawn: Sketch, reach: Reach, toy: Toy, radius: Int) -> Bool {
 
 spec fn missed_marks(drawn: Sketch) -> [Int] {
   range_list(0, drawn.marks.size).filter(at => not drawn.is_met_at(at, drawn.eased_lifts(0)))
-}
-
-spec fn needs_at_least(lifts: [F64], toy: Toy, radius: Int) -> Bool {
-  every smaller in toy.min_radius..radius { not works(lifts, toy, smaller) }
-}
-
-spec fn never_works(lifts: [F64], toy: Toy) -> Bool {
-  every radius: Int { radius < toy.min_radius or not works(lifts, toy, radius) }
-}
-
-// The radius and the offenses are what `cut` is proved to give for lifts that never work.
-spec fn is_misfit_of(misfit: Misfit, lifts: [F64], toy: Toy) -> Bool {
-  is_last_to_try(lifts, toy, misfit.radius)
-    and not misfit.offenses.is_empty()
-    and lists_faults(misfit.offenses, lifts, toy, misfit.radius)
-    and every offense in misfit.offenses {
-      has_its_angle(offense, lifts.size)
-        and has_its_reasons(offense, Profile.new(lifts, misfit.radius, toy.roller_radius), toy)
-    }
 }
 
 data Easing { reach: Reach, ending: Ending, lifts: Motion }

@@ -11,8 +11,7 @@ inline fn search_radii(lifts: [F64], toy: Toy) -> Sizing {
   require lifts.size >= min_samples
 
   claim match result {
-    :smallest(radius) =>
-      radius >= toy.min_radius and works(lifts, toy, radius) and needs_at_least(lifts, toy, radius)
+    :smallest(radius) => is_smallest_radius(radius, lifts, toy)
     :none_up_to(last) => never_works(lifts, toy) and is_last_to_try(lifts, toy, last)
   }
 
