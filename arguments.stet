@@ -60,7 +60,9 @@ spec fn is_sound_toy(toy: Toy) -> Bool {
 
 spec fn is_first_mistake(mistake: BadInput, lifts: [F64], toy: Toy, outline_size: Int) -> Bool {
   has_mistake(mistake, lifts, toy, outline_size) and every other: BadInput {
-    if rank(other) < rank(mistake) { not has_mistake(other, lifts, toy, outline_size) }
+    if place_in_arguments(other) < place_in_arguments(mistake) {
+      not has_mistake(other, lifts, toy, outline_size)
+    }
   }
 }
 
@@ -78,7 +80,7 @@ spec fn has_mistake(mistake: BadInput, lifts: [F64], toy: Toy, outline_size: Int
 }
 
 // Where a mistake is: in which argument of `cut`, and then in which of its lifts or fields.
-spec fn rank(mistake: BadInput) -> (Int, Int) {
+spec fn place_in_arguments(mistake: BadInput) -> (Int, Int) {
   match mistake {
     :too_few_lifts => (1, -1)
     :lift_not_finite(at) => (1, at)
@@ -96,23 +98,27 @@ spec fn is_sound_sketch(marks: [Mark], toy: Toy, outline_size: Int, lifts_size: 
 }
 
 spec fn are_sound_marks(marks: [Mark]) -> Bool {
-  marks.size >= 1 and every at in 0..marks.size { sound_fields(marks, at) == 3 }
+  marks.size >= 1 and every at in 0..marks.size { is_sound_mark(marks, at) }
 }
 
-// How many of a mark's three fields come before its first bad one.
-spec fn sound_fields(marks: [Mark], at: Int) -> Int {
-  mark = marks.get(at) else return 0
-  if not 0.0 <= mark.angle <= 360.0 { return 0 }
-  if at > 0 and not marks[at - 1].angle < mark.angle { return 0 }
-  if not -1e6 <= mark.lift <= 1e6 { return 1 }
-  if not 0.001 <= mark.leeway <= 1e6 { return 2 }
-  3
+spec fn is_sound_mark(marks: [Mark], at: Int) -> Bool {
+  mark = marks.get(at) else return false
+  has_sound_angle(marks, at) and has_sound_lift(mark) and has_sound_leeway(mark)
 }
 
-spec fn is_first_bad_field(marks: [Mark], at: Int, field: Int) -> Bool {
-  at < marks.size
-    and sound_fields(marks, at) == field
-    and every earlier in 0..at { sound_fields(marks, earlier) == 3 }
+spec fn has_sound_angle(marks: [Mark], at: Int) -> Bool {
+  mark = marks.get(at) else return false
+  0.0 <= mark.angle <= 360.0 and (at == 0 or marks[at - 1].angle < mark.angle)
+}
+
+spec fn has_sound_lift(mark: Mark) -> Bool { -1e6 <= mark.lift <= 1e6 }
+
+spec fn has_sound_leeway(mark: Mark) -> Bool { 0.001 <= mark.leeway <= 1e6 }
+
+spec fn is_first_bad_mark(marks: [Mark], at: Int) -> Bool {
+  0 <= at < marks.size
+    and not is_sound_mark(marks, at)
+    and every earlier in 0..at { is_sound_mark(marks, earlier) }
 }
 
 spec fn is_first_sketch_mistake(
@@ -125,9 +131,11 @@ spec fn is_first_sketch_mistake(
   can_be_cut = are_sound_marks(marks) and is_sound_toy(toy)
   match mistake {
     :no_marks => marks.size == 0
-    :angle(at) => is_first_bad_field(marks, at, 0)
-    :lift(at) => is_first_bad_field(marks, at, 1)
-    :leeway(at) => is_first_bad_field(marks, at, 2)
+    :angle(at) => is_first_bad_mark(marks, at) and not has_sound_angle(marks, at)
+    :lift(at) =>
+      is_first_bad_mark(marks, at) and has_sound_angle(marks, at) and not has_sound_lift(marks[at])
+    :leeway(at) =>
+      is_first_bad_mark(marks, at) and has_sound_angle(marks, at) and has_sound_lift(marks[at])
 
     // It's what `cut` names if its other arguments are good.
     :toy(field) => are_sound_marks(marks) and is_first_mistake(field, [0.0, 0.0, 0.0], toy, 4)
