@@ -7,8 +7,8 @@ must not panic
 import ./point { Point }
 import ./profile { Profile, headroom_only_shrinks, min_samples }
 import ./sketch {
-  Mark, Motion, Reach, Sketch, degrees, eases_alike, easing_ignores_leeway, has_repeat, is_closed,
-  keeps_repeat, max_reach, meets_repeat, more_leeway_allows,
+  Easing, Ending, Mark, Reach, Sketch, degrees, eases_alike, follows_alike, meets_end_mark,
+  more_leeway_allows, motion_ignores_leeway,
 }
 
 part arguments, cut_sketch, offenses, promises, search

@@ -102,3 +102,13 @@ spec fn has_its_reasons(offense: Offense, profile: Profile, toy: Toy) -> Bool {
     and offense.is_undercut != roller_can_follow(profile, toy, sample)
     and offense.hits_box != profile.fits(sample, toy.box_width)
 }
+
+// The easing is allowed, and its cam works at this radius.
+spec fn gives_cam(drawn: Sketch, reach: Reach, ending: Ending, toy: Toy, radius: Int) -> Bool {
+  drawn.is_allowed(reach, ending) and works(drawn.motion(reach, ending), toy, radius)
+}
+
+spec fn has_cam(drawn: Sketch, reach: Reach, toy: Toy, radius: Int) -> Bool {
+  gives_cam(drawn, reach, :without_end_mark, toy, radius)
+    or gives_cam(drawn, reach, :with_end_mark, toy, radius)
+}

@@ -1,7 +1,7 @@
 // A motion that's drawn as marks joined by straight lines, and how far it may be eased. It knows
 // nothing of cams.
 
-part proofs/closed_sketch, proofs/more_leeway, proofs/poses
+part easings, proofs/closed_sketch, proofs/more_leeway, proofs/poses
 
 // A sketch is read at each whole degree.
 pub const degrees = 360
@@ -80,16 +80,6 @@ pub spec fn Sketch.is_followed_by(self, lifts: [F64]) -> Bool {
 pub spec fn Sketch.is_met_at(self, at: Int, lifts: [F64]) -> Bool {
   mark = @marks.get(at) else return false
   lifts.size == 360 and (lift_at(lifts, mark.angle) - mark.lift).abs() <= mark.leeway + 1e-9
-}
-
-// There's a mark at 0 degrees, and one at 360.
-pub spec fn has_repeat(marks: [Mark]) -> Bool {
-  marks.size >= 2 and marks[0].angle == 0.0 and marks[marks.size - 1].angle == 360.0
-}
-
-// The marks end at 360 degrees just as they began at 0.
-pub spec fn is_closed(marks: [Mark]) -> Bool {
-  has_repeat(marks) and marks[marks.size - 1] == Mark { ..marks[0], angle: 360.0 }
 }
 
 // Returns the position of each mark where the motion is outside the leeway.

@@ -1,30 +1,40 @@
-// Shows that a closed sketch's last mark asks for nothing that the others don't.
+// Shows that a closed sketch's end mark asks for nothing that the others don't.
 
 part of sketch
 
-// A repeat of the first lift doesn't change the motion, whatever its leeway.
-pub proof fn eases_alike(whole: Sketch, shortened: Sketch, reach: Reach) {
-  require has_repeat(whole.marks), is_rising(whole.marks)
-  require whole.marks[whole.marks.size - 1].lift == whole.marks[0].lift
-  require identical(shortened.marks, whole.marks[..whole.marks.size - 1])
+// Both endings give the same motion, unless the ends differ in lift.
+proof fn has_one_motion(whole: Sketch, reach: Reach) {
+  require is_rising(whole.marks)
+  require not whole.has_end_mark() or whole.marks[whole.marks.size - 1].lift == whole.marks[0].lift
 
-  claim identical(shortened.eased_lifts(reach), whole.eased_lifts(reach))
+  claim identical(whole.motion(reach, :without_end_mark), whole.motion(reach, :with_end_mark))
+
+  if whole.has_end_mark() { eases_alike(whole, reach) }
+}
+
+// An end mark that has the first mark's lift doesn't change the motion, whatever its leeway.
+pub proof fn eases_alike(whole: Sketch, reach: Reach) {
+  require whole.has_end_mark(), is_rising(whole.marks)
+  require whole.marks[whole.marks.size - 1].lift == whole.marks[0].lift
+
+  spec open = whole.without_end_mark()
+  claim identical(open.eased_lifts(reach), whole.eased_lifts(reach))
 
   prove every degree in 0..360 {
-    identical(shortened.read_at(degree).lift, whole.read_at(degree).lift)
+    identical(open.read_at(degree).lift, whole.read_at(degree).lift)
   } by {
-    reads_alike(whole, shortened, degree)
+    reads_alike(whole, degree)
   }
 
   prove identical(
-    range_list(0, 360).map(degree => shortened.read_at(degree).lift),
+    range_list(0, 360).map(degree => open.read_at(degree).lift),
     range_list(0, 360).map(degree => whole.read_at(degree).lift),
   )
 }
 
-// A reach of 0 never misses a closed sketch's last mark.
-pub proof fn meets_repeat(whole: Sketch) {
-  require is_closed(whole.marks), is_rising(whole.marks)
+// A reach of 0 never misses a closed sketch's end mark.
+pub proof fn meets_end_mark(whole: Sketch) {
+  require whole.is_closed(), is_rising(whole.marks)
   require every mark in whole.marks { -1e6 <= mark.lift <= 1e6 and mark.leeway >= 0.0 }
 
   claim whole.is_met_at(whole.marks.size - 1, whole.eased_lifts(0))
@@ -58,29 +68,27 @@ proof fn starts_level(start: F64, end: F64, along: F64, span: F64) {
   claim start + (end - start) * along / span == start
 }
 
-// A motion follows a closed sketch just if it follows it without its last mark.
-pub proof fn keeps_repeat(whole: Sketch, shortened: Sketch, lifts: [F64]) {
-  require is_closed(whole.marks), is_rising(whole.marks)
-  require identical(shortened.marks, whole.marks[..whole.marks.size - 1])
+// A motion follows a closed sketch just if it follows it without its end mark.
+pub proof fn follows_alike(whole: Sketch, lifts: [F64]) {
+  require whole.is_closed(), is_rising(whole.marks)
 
-  claim whole.is_followed_by(lifts) == shortened.is_followed_by(lifts)
+  spec open = whole.without_end_mark()
+  claim whole.is_followed_by(lifts) == open.is_followed_by(lifts)
 
   prove every degree in 0..360 {
-    identical(shortened.read_at(degree).lift, whole.read_at(degree).lift)
-      and identical(shortened.read_at(degree).leeway, whole.read_at(degree).leeway)
+    identical(open.read_at(degree).lift, whole.read_at(degree).lift)
+      and identical(open.read_at(degree).leeway, whole.read_at(degree).leeway)
   } by {
-    reads_alike(whole, shortened, degree)
+    reads_alike(whole, degree)
   }
 
-  prove every at in 0..shortened.marks.size {
-    shortened.is_met_at(at, lifts) == whole.is_met_at(at, lifts)
-  }
+  prove every at in 0..open.marks.size { open.is_met_at(at, lifts) == whole.is_met_at(at, lifts) }
 
-  if not shortened.is_followed_by(lifts) { return }
+  if not open.is_followed_by(lifts) { return }
   (first, last) = (whole.marks[0], whole.marks[whole.marks.size - 1])
 
   // The lifts pass both marks at the same height.
-  prove shortened.is_met_at(0, lifts)
+  prove open.is_met_at(0, lifts)
   prove first.angle == F64(0) and last.angle == F64(360)
   prove lift_at(lifts, first.angle) == lifts[0]
   allows_alike(first, last, lift_at(lifts, first.angle), lift_at(lifts, last.angle))
@@ -93,28 +101,28 @@ proof fn allows_alike(a: Mark, b: Mark, lift_a: F64, lift_b: F64) {
   claim (lift_b - b.lift).abs() <= b.leeway + 1e-9
 }
 
-proof fn reads_alike(whole: Sketch, shortened: Sketch, degree: Degree) {
-  require has_repeat(whole.marks), is_rising(whole.marks)
-  require identical(shortened.marks, whole.marks[..whole.marks.size - 1])
+proof fn reads_alike(whole: Sketch, degree: Degree) {
+  require whole.has_end_mark(), is_rising(whole.marks)
 
+  spec open = whole.without_end_mark()
   spec first = whole.marks[0]
   spec last = whole.marks[whole.marks.size - 1]
   claim if last.lift == first.lift {
-    identical(shortened.read_at(degree).lift, whole.read_at(degree).lift)
+    identical(open.read_at(degree).lift, whole.read_at(degree).lift)
   }
 
   claim if last.leeway == first.leeway {
-    identical(shortened.read_at(degree).leeway, whole.read_at(degree).leeway)
+    identical(open.read_at(degree).leeway, whole.read_at(degree).leeway)
   }
 
   angle = F64(degree)
-  (next, shortened_next) = (whole.first_past(angle), shortened.first_past(angle))
+  (next, open_next) = (whole.first_past(angle), open.first_past(angle))
 
   // Since the angles rise, both searches stop at the same place.
-  prove next == shortened_next
+  prove next == open_next
 
   // Only the last line differs, and it ends at the same place in both.
-  if next == shortened.marks.size {
+  if next == open.marks.size {
     start = whole.marks[next - 1]
     prove identical(first.angle + 360.0, last.angle)
     (along, span) = (angle - start.angle, last.angle - start.angle)

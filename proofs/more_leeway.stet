@@ -16,7 +16,16 @@ pub spec fn has_same_poses(a: Sketch, b: Sketch) -> Bool {
   }
 }
 
-pub proof fn easing_ignores_leeway(a: Sketch, b: Sketch, reach: Reach) {
+pub proof fn motion_ignores_leeway(a: Sketch, b: Sketch, reach: Reach, ending: Ending) {
+  require has_same_poses(a, b), is_rising(a.marks)
+
+  claim identical(a.motion(reach, ending), b.motion(reach, ending))
+
+  easing_ignores_leeway(a, b, reach)
+  easing_ignores_leeway(a.without_end_mark(), b.without_end_mark(), reach)
+}
+
+proof fn easing_ignores_leeway(a: Sketch, b: Sketch, reach: Reach) {
   require has_same_poses(a, b), is_rising(a.marks)
 
   claim identical(a.eased_lifts(reach), b.eased_lifts(reach))

@@ -18,8 +18,8 @@ pub fn relaxing_never_hurts(marks: [Mark], toy: Toy, looser: [Mark], min_radius:
   relaxed = Toy { ..toy, min_radius }
   spec drawn = Sketch.new(marks)
   spec loosened = Sketch.new(looser)
-  proof still_gives_cam(drawn, loosened, first, :without_repeat, toy, min_radius)
-  proof still_gives_cam(drawn, loosened, first, :with_repeat, toy, min_radius)
+  proof still_gives_cam(drawn, loosened, first, :without_end_mark, toy, min_radius)
+  proof still_gives_cam(drawn, loosened, first, :with_end_mark, toy, min_radius)
 
   second = cut_sketch(looser, relaxed, edit outline, edit lifts) catch _ { return false }
   second.radius <= first.radius
@@ -41,13 +41,7 @@ proof fn still_gives_cam(
     gives_cam(looser, reach, ending, Toy { ..toy, min_radius }, radius)
   }
 
-  // Neither motion depends on the leeway.
-  easing_ignores_leeway(drawn, looser, reach)
-  if has_repeat(drawn.marks) {
-    last = drawn.marks.size - 1
-    easing_ignores_leeway(Sketch.new(drawn.marks[..last]), Sketch.new(looser.marks[..last]), reach)
-  }
-
-  lifts = motion(drawn, reach, ending)
-  if is_allowed(drawn, reach, ending) { more_leeway_allows(drawn, looser, lifts) }
+  motion_ignores_leeway(drawn, looser, reach, ending)
+  lifts = drawn.motion(reach, ending)
+  if drawn.is_allowed(reach, ending) { more_leeway_allows(drawn, looser, lifts) }
 }
