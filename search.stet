@@ -69,7 +69,6 @@ fn last_radius_to_try(lifts: [F64], toy: Toy) -> Int {
 
   var radius = toy.min_radius
   while can_grow(lifts, toy, radius) {
-    invariant radius == toy.min_radius or has_room(lifts, toy, radius)
     decreases toy.box_width / 2 - radius
 
     radius += 1

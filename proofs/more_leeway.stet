@@ -21,6 +21,7 @@ pub proof fn motion_ignores_leeway(a: Sketch, b: Sketch, reach: Reach, ending: E
 
   claim identical(a.motion(reach, ending), b.motion(reach, ending))
 
+  // One step for each ending.
   easing_ignores_leeway(a, b, reach)
   easing_ignores_leeway(a.without_end_mark(), b.without_end_mark(), reach)
 }
