@@ -43,7 +43,7 @@ build_example() {
   cc -Wall -Wextra -Werror -Idist/c dist/example.c dist/c/libcam.a -pthread -lm -o dist/example
 }
 
-build_example 'Call it'
+build_example 'Cut from a formula'
 test "$(dist/example)" = 'Radius 22 mm'
 
 build_example 'Cut from a sketch'
