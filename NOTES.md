@@ -19,7 +19,9 @@
 - A sketch has one or more marks, with no upper limit, and each lift is within 1e6 mm of zero.
 - If several arguments are bad, only the first is named. For `cut`, the order is the lifts, then the toy's fields in order, then the outline's size. For `cut_sketch`, it's no marks, then each mark's angle, lift and leeway in turn, then the toy's fields, then room for 361 points, then for 360 lifts.
 - Of two marks that are out of order, the later is named.
+- A mark at 360 may be a sketch's only mark.
+- If there are marks at both 0 and 360, `no_reach` lists what a reach of 0 misses when the motion is read with every mark. The one at 360 counts like any other.
 - A mark at 360 has to have its lift and leeway in range, even if the motion is then read without it.
-- The range of leeways that's accepted is exact, with no billionth for rounding.
+- The billionth for rounding doesn't widen the range of leeways that's accepted.
 - A reach may be allowed though a lesser one isn't, even 0.
 - The eased lifts are in the sketch's own heights.

@@ -15,7 +15,7 @@ There are two calls:
 
 Compile your own program, or either example below, as bird.c is compiled here. dist/c/cam.h describes each field. **Compile your program again with each new cam.h,** since one that was compiled with an old header won't link to a new library.
 
-Use `stet release` for your program. It proves the library's claims and runs its tests first, which takes a minute or two, and so its cam.h calls the claims proved. `stet build` makes the same library in seconds, for someone who's editing it. It skips the proofs, and that's the only reason why its cam.h says "not proved".
+Use `stet release` for your program. It proves the library's claims and runs its tests, which takes a minute or two the first time, and so its cam.h calls the claims proved. `stet build` compiles the same code in seconds, for someone who's editing it. It skips the proofs, and that's the only reason why its cam.h says "not proved".
 
 ## Cut from a formula
 
@@ -133,14 +133,11 @@ A size passes if no sample has any of these offenses.
 - **Some calls are slow.** The two nods take about 1 ms with 360 samples, 0.1 s with 3,600 and 10 s with 36,000. The sketched peck takes about 2 ms, and under 0.1 s with a million marks. But each radius is tried in turn, so a very fine tolerance or an enormous motion can take many seconds. Give the box's real width, which ends a hopeless search.
 
 ## Fine points
-**The tolerance is a height.** The outline's points are joined by straight lines, which cut across a hollow and hold the roller up. So at each sample, the roller is lowered onto those lines from straight above the axle. On an accepted cam it rests at your lift: never lower, and never higher by more than the tolerance, a float's rounding apart.
+**The tolerance is a height.** The outline's points are joined by straight lines, which cut across a hollow and hold the roller up. So at each sample, the roller is lowered onto those lines from straight above the axle. It has to rest at your lift, or above it by at most the tolerance, a float's rounding apart.
 
 **A sketch is eased by a weighted mean.** The lift and the leeway run straight from each mark to the next, and from the last round to the first, and are read at each whole degree. A reach of k, from 0 to 45, replaces each lift by the mean of those within k degrees, where one that's j away weighs k + 1 − j. An easing is *allowed* if its lifts, joined straight, are within the leeway at every whole degree and every mark. You get the smallest radius of any allowed easing, and the least reach that gives it.
 
-**A sketch may end at 360 degrees,** which is the same place as 0. If there's no mark at 0, the one at 360 serves as that, and may be the only mark. If there are both, the one at 360 is the *end mark*.
-- If it has the first mark's lift and leeway, you get the answer that you'd get without it.
-- If it differs, the cam is held to both. Each reach is tried on two motions, one that's read without the end mark and one that's read with it, which can take twice as long. Either is only allowed if it keeps to the whole sketch, whose last line runs to the end mark. So (0, 0), (360, 12) with a leeway of 1 isn't taken for a still bird, and gets `no_reach`.
-- If the two motions tie, for a cam or for the widest reach, you get the one without the end mark. `no_reach` lists what the one with it misses.
+**A sketch may end at 360 degrees,** which is the same place as 0. If there's no mark at 0, the one at 360 serves as that. If there are both, the last is the *end mark*, which changes nothing if it matches the first. If it differs, the cam is held to both, so (0, 0), (360, 12) with a leeway of 1 gets `no_reach`. Each reach is then tried on two motions, read without the end mark and with it, which can take twice as long.
 
 **A billionth of a millimeter is allowed for rounding,** wherever the box's wall or a leeway is checked or promised. So a tie passes at a leeway such as 0.1, and a cam that just reaches the wall fits, whatever height its lifts start from. That holds for lifts within a million millimeters of zero. `cam_cut` accepts larger ones, but their rounding can cost you a cam that has no room to spare.
 
@@ -149,7 +146,7 @@ These hold for every input, but they take the library's floating-point formulas 
 
 Of both calls:
 - An accepted outline is closed, and each point is clockwise of the one before.
-- An accepted cam has none of the three offenses at any sample, and its highest lift is inside the box. No line of the outline, and no other sample's point, holds the roller too high by more than the tolerance.
+- An accepted cam passes the checks for all three offenses at every sample. Its highest lift is inside the box, and no line of the outline, or other sample's point, holds the roller too high by more than the tolerance. That the outline's points are inside too, and that the roller never rests too low, is only tested.
 - Its radius is the smallest whole number of millimeters, from `min_radius` up, that passes.
 - `no_fit` is only reported if no such radius passes. It names the radius that's described above, and lists exactly the angles that fail there, in order. There's at least one, and each gives its slope, at least one reason, and just those reasons that apply.
 - Arguments are refused exactly when they're out of range, and the first bad one is named, in the order that NOTES.md gives.
@@ -158,30 +155,20 @@ Of both calls:
 
 Of `cam_cut_sketch`:
 - The lifts that you get are those of the reach that's named, and are within the leeway at every whole degree and every mark. The outline is the one that `cam_cut` gives for them.
-- No allowed easing gives a smaller radius, no lesser reach gives the same, and a tie goes to the motion without the end mark.
+- No allowed easing gives a smaller radius, and no lesser reach gives the same. A tie, here or for the widest reach, goes to the motion without the end mark.
 - `no_fit` is only reported if no allowed easing fits, and it names the widest allowed reach.
 - `no_reach` is only reported if no easing is allowed. It lists exactly the marks that a reach of 0 misses, in order.
 - A smaller starting radius never loses a cam or makes it larger. Nor does a leeway that's at least as wide at every mark and whole degree.
 - An end mark that matches the first mark changes no motion, no easing that's allowed and no list of missed marks.
 
 ## What's only tested
-- **The formulas describe real wood.** They're compared with textbook cams. Cams are also cut for generated toys, with 3 to 60 samples and with 360, rollers of 0.5 to 15 mm and boxes of up to 240 mm, and are measured with none of the library's geometry. At each sample the roller rests at its lift, never lower and within the tolerance, and keeps the slope limit. The outline's points stay in the box, and it never crosses itself. A plain version finds the same cam, or the same offenses.
+- **The formulas describe real wood.** They're compared with textbook cams. Cams are also cut for generated toys, with 3 to 60 samples and with 360, rollers of 0.5 to 15 mm and boxes of up to 240 mm, and are measured with none of the library's geometry. The roller keeps its lift and the slope limit at each sample, and the outline stays in the box and never crosses itself. A plain version finds the same cam, or the same offenses.
 - **A sketch is read, eased and joined as described.** Examples were worked by hand, and a plain version gives the same answers on a tracing and on generated sketches of up to eight marks, with and without one at 360. `no_reach` lists at least one mark.
 - **More leeway at the marks is more leeway between them,** a float's rounding apart.
 - **A mark at 360 serves as one at 0** if there's none there, and an end mark that matches the first changes no number in the answer.
 - **The billionth is enough** for a tie to pass, at heights from minus to plus a million millimeters.
 - **Rounding doesn't spoil a still bird's disc,** for any roller, tolerance and slope limit that's accepted, and radii of up to 100 mm.
-- **The C interface, the demo and the two examples above work.** The radii and other figures on this page are measured on their examples alone, and the timings were taken by hand.
+- **The C interface, the demo and the two examples above work.** This page's figures are measured on their own examples alone.
 
 ## Working on the library
-Run `stet test --scripts` after an edit, and `stet prove` when it works. NOTES.md has the rules that must always hold.
-
-| Where | What's there |
-|-|-|
-| cam.stet, cut_sketch.stet | The two calls, with their types and claims. promises.stet defines the claims' terms. |
-| arguments.stet, search.stet, offenses.stet | Checking the arguments, searching for a radius, and judging one size. |
-| profile.stet, landing.stet, point.stet | The geometry. |
-| sketch.stet, easings.stet | Reading and easing a sketch, and the rule for its end mark. |
-| proofs/ | The lemmas. |
-| tests/ | The tests of the two calls, grouped by rule. The plain versions and other helpers are in tests/helpers/. |
-| hosts/c/ | The demo and the C tests, which test/hosts.sh builds and runs. |
+AGENTS.md says where things are, and NOTES.md has the rules that must always hold.
